@@ -1,0 +1,21 @@
+# Notes
+
+## Open questions about the spec
+- **Is a trimmed demo always smaller?** It can't be. If many screens were small changes over one
+  removed screen, they may need more bytes without it. Such a demo is still written, and the report
+  says that it isn't smaller.
+- **What about a survivor that shows part of a removed screen,** such as a dialog over the billing
+  page? It has to draw the same pixels, so those stay. The report names each screen that was stored
+  over a removed one, so that someone can look at it.
+- **When is a button redirected, and when is it disabled?** The spec doesn't say. Next and back
+  buttons skip over removed screens. A link is disabled, since a "Billing" link that opened some
+  other page would mislead the client.
+
+## Rules that must always hold
+1. Every screen of a feature that I cut is gone, and every other screen is still there.
+2. Every surviving screen draws exactly the same pixels as before.
+3. Pixels that appeared only on removed screens are absent from the file.
+4. No button leads to a removed screen, and a button between two survivors still works.
+5. A cut that strands a required screen is refused, and nothing is written.
+6. The report names every dead end in the tour.
+7. My original demo is never overwritten.
