@@ -1,0 +1,26 @@
+// Sizes and rectangles, in pixels from a screen's top left corner.
+
+pub const longest_side = 65_535  // A demo's coordinates have 16 bits.
+
+pub type Coordinate = Int where 0 <= it <= longest_side
+pub type Side = Int where 1 <= it <= longest_side
+
+pub data Dimensions { width: Side, height: Side }
+
+Dimensions is Shown {
+  fn text(self) -> Text { "{@width}x{@height}" }
+}
+
+// `right` and `bottom` are just outside the area.
+pub data Area { left: Coordinate, top: Coordinate, right: Coordinate, bottom: Coordinate }
+  where left < right and top < bottom
+
+pub fn Area.width(self) -> Int { @right - @left }
+pub fn Area.height(self) -> Int { @bottom - @top }
+pub fn Area.pixel_count(self) -> Int { @width() * @height() }
+
+pub spec fn Area.has(self, x: Int, y: Int) -> Bool { @left <= x < @right and @top <= y < @bottom }
+
+pub fn Area.is_within(self, screen: Dimensions) -> Bool {
+  @right <= screen.width and @bottom <= screen.height
+}
