@@ -24,3 +24,13 @@ pub spec fn Area.has(self, x: Int, y: Int) -> Bool { @left <= x < @right and @to
 pub fn Area.is_within(self, screen: Dimensions) -> Bool {
   @right <= screen.width and @bottom <= screen.height
 }
+
+// The smallest area that has both.
+pub fn Area.union(self, other: Area) -> Area {
+  Area {
+    left: min(@left, other.left),
+    top: min(@top, other.top),
+    right: max(@right, other.right),
+    bottom: max(@bottom, other.bottom),
+  }
+}

@@ -1,0 +1,93 @@
+// Finds a few rectangles that cover every difference between two pictures.
+import ./geometry { Area, Coordinate, longest_side }
+import ./picture { Picture }
+import ./runs { Color }
+
+// These trade the number of rectangles against their size. Any values would give a right answer.
+const widest_gap = 32  // Changes in a row that are this close share a rectangle.
+
+// A rectangle takes in up to this many unchanged pixels each time it grows.
+const most_waste = 1024
+const growing_count = 64  // Only the latest rectangles can grow, which keeps the search short.
+
+pub spec fn covers(areas: [Area], x: Int, y: Int) -> Bool {
+  any area in areas { area.has(x, y) }
+}
+
+pub fn changed_areas(before: Picture, after: Picture) -> List<Area> {
+  require before.dimensions == after.dimensions
+  claim every area in result { area.is_within(after.dimensions) }
+  claim every x: Int {
+    every y: Int {
+      covers(result, x, y) or before.color_at(x, y) == after.color_at(x, y)
+    }
+  }
+
+  var areas = List<Area>()
+  for line in 0..after.dimensions.height {
+    invariant every area in areas { area.is_within(after.dimensions) }
+    invariant every x: Int {
+      every y in 0..line {
+        covers(areas, x, y) or before.color_at(x, y) == after.color_at(x, y)
+      }
+    }
+
+    if before.rows[line] == after.rows[line] { continue }
+    add_all(edit areas, changed_spans(before.row(line), after.row(line), line))
+  }
+
+  areas
+}
+
+// The changes in row `y`, as areas that are one pixel high.
+fn changed_spans(before: [Color], after: [Color], y: Coordinate) -> List<Area> {
+  require before.size == after.size <= longest_side and y < longest_side
+  claim every span in result { span.right <= after.size and span.bottom == y + 1 }
+  claim every x in 0..after.size { covers(result, x, y) or before[x] == after[x] }
+
+  var spans = List<Area>()
+  for at in 0..after.size {
+    invariant every span in spans { span.right <= at and span.bottom == y + 1 }
+    invariant every x in 0..at { covers(spans, x, y) or before[x] == after[x] }
+
+    if before[at] == after[at] { continue }
+    pixel = Area { left: at, top: y, right: at + 1, bottom: y + 1 }
+    if spans.last() is some(last) and at - last.right <= widest_gap {
+      spans[spans.size - 1] = last.union(pixel)
+    } else {
+      spans.push(pixel)
+    }
+  }
+
+  spans
+}
+
+fn add_all(edit areas: List<Area>, spans: [Area]) {
+  claim every x: Int {
+    every y: Int {
+      if covers(old areas, x, y) or covers(spans, x, y) { covers(areas, x, y) }
+    }
+  }
+
+  for span in spans { add(edit areas, span) }
+}
+
+// Grows an area to take in the span if that wastes little, and otherwise starts a new one.
+fn add(edit areas: List<Area>, span: Area) {
+  claim every x: Int {
+    every y: Int {
+      if covers(old areas, x, y) or span.has(x, y) { covers(areas, x, y) }
+    }
+  }
+
+  first = max(areas.size - growing_count, 0)
+  if areas[first..].find_where(area => waste(area, span) <= most_waste) is some(at) {
+    areas[first + at] = areas[first + at].union(span)
+  } else {
+    areas.push(span)
+  }
+}
+
+fn waste(area: Area, span: Area) -> Int {
+  area.union(span).pixel_count() - area.pixel_count() - span.pixel_count()
+}
