@@ -1,0 +1,96 @@
+// Picks the earlier picture that each one is cheapest to store as changes to.
+//
+// This only estimates, by comparing hashes of small cells. A poor choice costs bytes, and can't
+// change a pixel.
+import splitmix
+import ./geometry { Dimensions }
+import ./picture { Picture }
+import ./runs
+
+const cell_width = 64
+const cell_height = 16
+const cells_per_batch = 256  // A comparison can give up after each batch.
+
+// For each cell of a picture, a hash of its pixels and how many runs it takes.
+type Survey { hashes: List<u32>, run_counts: List<u16> }
+
+// A base is none where a white screen is as good as any earlier picture.
+pub fn choose(dimensions: Dimensions, pictures: [Picture]) -> List<Size?> {
+  require every picture in pictures { picture.dimensions == dimensions }
+  claim result.size == pictures.size
+  claim every index, choice in result {
+    if choice is some(base) { base < index }
+  }
+
+  blank = survey(Picture.blank(dimensions))
+  surveys = pictures.map(picture => survey(picture))
+  List.filled_by(surveys.size, index => cheapest(surveys[index], blank, surveys[..index]))
+}
+
+fn cheapest(wanted: Survey, blank: Survey, earlier: [Survey]) -> Size? {
+  claim if result is some(base) { base < earlier.size }
+
+  var best: Size? = none
+  var least = cost(wanted, blank, Int.max_value())
+
+  // Recent screens tend to be the most alike, so starting with them cuts the others short.
+  for index in reverse 0..earlier.size {
+    estimate = cost(wanted, earlier[index], least)
+    if estimate < least { (best, least) = (index, estimate) }
+  }
+
+  best
+}
+
+// The runs in the cells of `wanted` that differ from the base's. It stops counting at `limit`.
+fn cost(wanted: Survey, base: Survey, limit: Int) -> Int {
+  var total = 0
+  for start in 0..wanted.hashes.size by cells_per_batch {
+    if total >= limit { break }
+    end = min(start + cells_per_batch, wanted.hashes.size)
+    total += batch_cost(
+      wanted.hashes[start..end],
+      base.hashes[start..end],
+      wanted.run_counts[start..end],
+    )
+  }
+
+  total
+}
+
+simd fn batch_cost(wanted: [u32], base: [u32], run_counts: [u16]) -> u32 {
+  require wanted.size == base.size == run_counts.size, wanted.size <= cells_per_batch
+
+  var total: u32 = 0
+  for cell in 0..wanted.size {
+    total += u32(run_counts[cell]) * u32(wanted[cell] != base[cell])
+  }
+
+  total
+}
+
+fn survey(picture: Picture) -> Survey {
+  columns = picture.dimensions.width.ceil_div(cell_width)
+  cell_count = columns * picture.dimensions.height.ceil_div(cell_height)
+  var hashes = List.filled(cell_count, u32(0)), run_counts = List.filled(cell_count, u16(0))
+  for y, row in picture.rows {
+    var x = 0
+    for run in row.value {
+      ink = scrambled(y << 24 | Int(runs.color_of(run))) | 1
+      run_end = x + runs.length_of(run)
+      while x < run_end {
+        end = min(run_end, (x / cell_width + 1) * cell_width)
+        cell = y / cell_height * columns + x / cell_width
+
+        // These differences add up the same wherever a stretch of one color was split into runs.
+        hashes[cell] = hashes[cell] +% ink *% (scrambled(end) -% scrambled(x))
+        run_counts[cell] += 1
+        x = end
+      }
+    }
+  }
+
+  Survey { hashes, run_counts }
+}
+
+fn scrambled(n: Size) -> u32 { u32.wrap(splitmix.mix(u64(n))) }
