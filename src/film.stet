@@ -1,7 +1,9 @@
 // The pixels of a whole demo, as they're stored: a frame for each screen.
+import ./bases
+import ./changes
 import ./geometry { Dimensions }
 import ./picture { Patch, Picture }
-import ./runs { Color }
+import ./runs { Color, expanded }
 
 // Patches that are painted, in order, over an earlier frame, or over white if there's no base.
 pub data Frame { base: Size?, patches: List<Patch> }
@@ -71,4 +73,107 @@ fn with_patches(under: Picture, patches: [Patch]) -> Picture {
   }
 
   canvas
+}
+
+// Whether every pixel that a frame stores is what that frame draws there. If so, the film holds
+// nothing that a viewer of its screens wouldn't see.
+pub spec fn Film.hides_nothing(self) -> Bool {
+  every index, frame in @frames {
+    every patch in frame.patches {
+      every y in patch.area.top..patch.area.bottom {
+        every x in patch.area.left..patch.area.right {
+          expanded(patch.rows[y - patch.area.top])[x - patch.area.left] == @color_at(index, x, y)
+        }
+      }
+    }
+  }
+}
+
+// Returns a film of just these frames. It's made from their pictures and reuses no stored patch,
+// since a patch can hold pixels that a later one covers.
+pub fn Film.keep(self, kept: [Size]) -> Film {
+  require every index in kept { index < @frames.size }
+  claim result.dimensions == @dimensions and result.frames.size == kept.size
+  claim every now, was in kept {
+    every x: Int {
+      every y: Int { result.color_at(now, x, y) == @color_at(was, x, y) }
+    }
+  }
+
+  claim result.hides_nothing()
+
+  pictures = @draw()
+  Film.of(@dimensions, kept.map(index => pictures[index]))
+}
+
+pub fn Film.of(dimensions: Dimensions, pictures: [Picture]) -> Film {
+  require every picture in pictures { picture.dimensions == dimensions }
+  claim result.dimensions == dimensions and result.frames.size == pictures.size
+  claim every index, picture in pictures { result.draws(index, picture) }
+  claim result.hides_nothing()
+
+  blank = Picture.blank(dimensions)
+  chosen = bases.choose(dimensions, pictures)
+  frames = List.filled_by(pictures.size, index => {
+    under = if chosen[index] is some(base) { pictures[base] } else { blank }
+    Frame { base: chosen[index], patches: patches_between(under, pictures[index]) }
+  })
+
+  film = Film { dimensions, frames }
+  prove every index, picture in pictures { film.draws(index, picture) } by {
+    draws_by_steps(film, pictures, index)
+  }
+
+  film
+}
+
+fn patches_between(under: Picture, wanted: Picture) -> List<Patch> {
+  require under.dimensions == wanted.dimensions
+  claim every patch in result {
+    patch.area.is_within(wanted.dimensions) and wanted.shows(patch)
+  }
+
+  claim every x: Int {
+    every y: Int {
+      painted(result, under.color_at(x, y), x, y) == wanted.color_at(x, y)
+    }
+  }
+
+  patches = changes.changed_areas(under, wanted).map(area => wanted.crop(area))
+  prove every x: Int {
+    every y: Int {
+      painted(patches, under.color_at(x, y), x, y) == wanted.color_at(x, y)
+    }
+  } by {
+    crops_paint_the_picture(patches, wanted, under.color_at(x, y), x, y)
+  }
+
+  patches
+}
+
+proof fn crops_paint_the_picture(patches: [Patch], wanted: Picture, under: Color, x: Int, y: Int) {
+  require every patch in patches { wanted.shows(patch) }
+  require under == wanted.color_at(x, y) or any patch in patches { patch.area.has(x, y) }
+  claim painted(patches, under, x, y) == wanted.color_at(x, y)
+}
+
+// If each frame turns its base's picture into its own, the film draws every picture.
+proof fn draws_by_steps(film: Film, pictures: [Picture], index: Int) {
+  require 0 <= index < pictures.size and pictures.size == film.frames.size
+  require every at, frame in film.frames {
+    every x: Int {
+      every y: Int {
+        under = if frame.base is some(base) { pictures[base].color_at(x, y) } else { runs.white }
+        painted(frame.patches, under, x, y) == pictures[at].color_at(x, y)
+      }
+    }
+  }
+
+  claim every x: Int {
+    every y: Int { pictures[index].color_at(x, y) == film.color_at(index, x, y) }
+  }
+
+  decreases index
+
+  if film.frames[index].base is some(base) { draws_by_steps(film, pictures, base) }
 }
