@@ -1,0 +1,176 @@
+// A demo's screens and the buttons between them, without their pixels.
+part proofs/tour
+
+import graph
+import ./geometry { Area }
+
+pub const start = 0  // A tour starts at its first screen.
+
+// There's one way to spell a feature, so that cutting "billing" can't miss a screen of "Billing".
+pub type Feature = Text
+  where not it.is_empty() and it.bytes.all(byte => byte is 'a'..='z' | '0'..='9' | '-'),
+    "a feature's name has only a to z, 0 to 9 and -"
+
+pub type Role = next | back | link
+
+// A button with no target is disabled.
+pub data Button { label: Text, area: Area, role: Role, target: Size? }
+
+pub data Screen {
+  name: Text,
+  features: List<Feature>,
+  is_required: Bool,
+  is_ending: Bool,  // The tour may stop here.
+  buttons: List<Button>,
+}
+
+pub data Tour { screens: List<Screen> }
+  where screens.size > 0 and every screen in screens {
+    every button in screen.buttons {
+      if button.target is some(target) { target < screens.size }
+    }
+  }
+
+pub spec fn Tour.leads(self, from: Int, to: Int) -> Bool {
+  0 <= from < @screens.size and any button in @screens[from].buttons { button.target == to }
+}
+
+// Whether a viewer can get from the start to the screen.
+pub spec fn Tour.can_reach(self, screen: Int) -> Bool {
+  any clicks: Size { @reaches_within(screen, clicks) }
+}
+
+pub spec fn Tour.reaches_within(self, screen: Int, clicks: Int) -> Bool {
+  decreases clicks
+
+  screen == start
+    or (clicks > 0 and any from in 0..@screens.size {
+      @leads(from, screen) and @reaches_within(from, clicks - 1)
+    })
+}
+
+// Whether a viewer can get from the screen to an ending.
+pub spec fn Tour.can_finish(self, screen: Int) -> Bool {
+  any clicks: Size { @finishes_within(screen, clicks) }
+}
+
+pub spec fn Tour.finishes_within(self, screen: Int, clicks: Int) -> Bool {
+  decreases clicks
+
+  @ends_at(screen)
+    or (clicks > 0
+      and any to in 0..@screens.size { @leads(screen, to) and @finishes_within(to, clicks - 1) })
+}
+
+pub spec fn Tour.ends_at(self, screen: Int) -> Bool {
+  0 <= screen < @screens.size and @screens[screen].is_ending
+}
+
+// The screens that a viewer can get to, and from which no clicks lead to an ending, in order.
+pub fn Tour.dead_ends(self) -> List<Size> {
+  claim every screen in result { screen < @screens.size }
+  claim every screen in 0..@screens.size {
+    result.has(screen) == (@can_reach(screen) and not @can_finish(screen))
+  }
+
+  (reachable, finishing) = (@reachable(), @finishing())
+  @indexes_where(screen => reachable.has(screen) and not finishing.has(screen))
+}
+
+// The screens that a viewer can't get to, in order.
+pub fn Tour.unreachable(self) -> List<Size> {
+  claim every screen in result { screen < @screens.size }
+  claim every screen in 0..@screens.size { result.has(screen) == (not @can_reach(screen)) }
+
+  reachable = @reachable()
+  @indexes_where(screen => not reachable.has(screen))
+}
+
+pub fn Tour.indexes_where(self, passes: fn(Size) -> Bool) -> List<Size> {
+  claim every screen in result { screen < @screens.size }
+  claim every screen in 0..@screens.size { result.has(screen) == passes(screen) }
+  claim every i in 0..result.size {
+    every j in 0..i { result[j] < result[i] }
+  }
+
+  var indexes = List<Size>()
+  for screen in 0..@screens.size {
+    if passes(screen) { indexes.push(screen) }
+  }
+
+  indexes
+}
+
+fn Tour.reachable(self) -> Set<Size> {
+  claim every screen in 0..@screens.size { result.has(screen) == @can_reach(screen) }
+
+  found = graph.reachable<Size>([start], screen => @targets(screen))
+  proof search_from_start_is_exact(self, found.keys())
+  found
+}
+
+fn Tour.finishing(self) -> Set<Size> {
+  claim every screen in 0..@screens.size { result.has(screen) == @can_finish(screen) }
+
+  sources = @sources()
+  endings = @indexes_where(screen => @screens[screen].is_ending)
+  found = graph.reachable(endings, screen => sources[screen])
+  prove every screen in endings { found.has(screen) }
+  prove every screen in 0..@screens.size {
+    if @ends_at(screen) { endings.has(screen) }
+  }
+
+  prove every to in found.keys() {
+    every from: Size {
+      if @leads(from, to) {
+        to < sources.size and sources[to].has(from) and found.has(from)
+      }
+    }
+  }
+
+  proof search_from_endings_is_exact(self, found.keys())
+  found
+}
+
+fn Tour.targets(self, screen: Size) -> List<Size> {
+  claim every to: Size { result.has(to) == @leads(screen, to) }
+
+  @screens[screen].buttons.filter_map(button => button.target)
+}
+
+// For each screen, those that have a button to it.
+fn Tour.sources(self) -> List<List<Size>> {
+  claim result.size == @screens.size
+  claim every to in 0..@screens.size {
+    every from: Size { result[to].has(from) == @leads(from, to) }
+  }
+
+  var sources = List.filled(@screens.size, List<Size>())
+  for screen in 0..@screens.size {
+    invariant sources.size == @screens.size
+    invariant every to in 0..@screens.size {
+      every from: Size {
+        sources[to].has(from) == (from < screen and @leads(from, to))
+      }
+    }
+
+    targets = @targets(screen)
+    for at, target in targets {
+      invariant sources.size == @screens.size
+      invariant every to in 0..@screens.size {
+        every from: Size {
+          sources[to].has(from)
+            == if from == screen {
+              targets[..at].has(to)
+            } else {
+              from < screen and @leads(from, to)
+            }
+        }
+      }
+
+      sources[target].push(screen)
+    }
+  }
+
+  sources
+}
