@@ -101,6 +101,10 @@ pub fn Tour.indexes_where(self, passes: fn(Size) -> Bool) -> List<Size> {
   indexes
 }
 
+pub fn Tour.names(self, indexes: [Size]) -> List<Text> {
+  indexes.map(index => @screens[index].name)
+}
+
 fn Tour.reachable(self) -> Set<Size> {
   claim every screen in 0..@screens.size { result.has(screen) == @can_reach(screen) }
 

@@ -1,0 +1,129 @@
+// Removes the screens of some features from a tour, or refuses to.
+import ./detours { Detours }
+import ./tour { Button, Screen, Tour, start }
+
+// The tour that's left. Its screen `n` was screen `kept[n]` of the whole tour.
+pub data Cut { tour: Tour, kept: List<Size> } where kept.size == tour.screens.size
+
+// Each case has the names of the features or the screens that are at fault.
+pub type Refusal =
+  | unknown_features(List<Text>)
+  | removes_required(List<Text>)
+  | strands_required(List<Text>)
+
+pub spec fn is_banned(screen: Screen, features: [Text]) -> Bool {
+  any feature in screen.features { features.has(feature) }
+}
+
+// Whether `kept` has each screen that isn't banned, once and in order, and no others.
+pub spec fn are_survivors(kept: [Size], whole: Tour, features: [Text]) -> Bool {
+  (every now, was in kept {
+    was < whole.screens.size and every i in 0..now { kept[i] < was }
+  }) and every was, screen in whole.screens { kept.has(was) == (not is_banned(screen, features)) }
+}
+
+// Whether a screen is as it was, except that a button to a removed screen is disabled or leads to a
+// survivor.
+pub spec fn is_rerouted(now: Screen, was: Screen, kept: [Size]) -> Bool {
+  now == Screen { ..was, buttons: now.buttons }
+    and now.buttons.size == was.buttons.size
+    and every i, button in now.buttons { is_retargeted(button, was.buttons[i], kept) }
+}
+
+pub spec fn is_retargeted(now: Button, was: Button, kept: [Size]) -> Bool {
+  now == Button { ..was, target: now.target } and match now.target {
+    none => not (was.target is some(before) and kept.has(before))
+    some(target) => target < kept.size
+      and was.target is some(before)
+      and (kept[target] == before or (not kept.has(before) and was.role is not :link))
+  }
+}
+
+// Whether the start is still the start, and a viewer can get from it to every required screen.
+pub spec fn Cut.strands_nothing(self, whole: Tour) -> Bool {
+  @kept[start] == start and every was, screen in whole.screens {
+    if screen.is_required {
+      any now in 0..@kept.size { @kept[now] == was and @tour.can_reach(now) }
+    }
+  }
+}
+
+pub fn apply(whole: Tour, features: [Text]) -> Cut {
+  claim if succeeds { are_survivors(result.kept, whole, features) }
+  claim if succeeds {
+    every now, was in result.kept {
+      is_rerouted(result.tour.screens[now], whole.screens[was], result.kept)
+    }
+  }
+
+  claim if succeeds { result.strands_nothing(whole) }
+  claim if succeeds {
+    every feature in features {
+      any screen in whole.screens { screen.features.has(feature) }
+    }
+  }
+
+  // A misspelled name would otherwise leave the feature in the client's demo.
+  unknown =
+    features.filter(feature => not whole.screens.any(screen => belongs_to(screen, [feature])))
+  if not unknown.is_empty() { fail Refusal.unknown_features(unknown) }
+
+  lost = whole.indexes_where(index => {
+    (index == start or whole.screens[index].is_required)
+      and belongs_to(whole.screens[index], features)
+  })
+
+  if not lost.is_empty() { fail Refusal.removes_required(whole.names(lost)) }
+
+  kept = whole.indexes_where(index => not belongs_to(whole.screens[index], features))
+  left = with_only(whole, kept)
+  stranded = left.unreachable().filter(index => left.screens[index].is_required)
+  if not stranded.is_empty() { fail Refusal.strands_required(left.names(stranded)) }
+
+  Cut { tour: left, kept }
+}
+
+fn belongs_to(screen: Screen, features: [Text]) -> Bool {
+  claim result == is_banned(screen, features)
+
+  screen.features.any(feature => features.has(feature))
+}
+
+fn with_only(whole: Tour, kept: [Size]) -> Tour {
+  require kept.size > 0 and every was in kept { was < whole.screens.size }
+  claim result.screens.size == kept.size
+  claim every now, was in kept { is_rerouted(result.screens[now], whole.screens[was], kept) }
+
+  detours = Detours.new(whole, kept)
+  positions = positions_in(kept)
+  screens = kept.map(was => {
+    screen = whole.screens[was]
+    Screen {
+      ..screen,
+      buttons: screen.buttons.map(button => retargeted(button, was, positions, detours)),
+    }
+  })
+
+  Tour { screens }
+}
+
+fn retargeted(button: Button, from: Size, positions: Map<Size, Size>, detours: Detours) -> Button {
+  before = button.target else return button
+  after = if positions.has(before) {
+    some(before)
+  } else {
+    detours.around(before, from, button.role)
+  }
+
+  Button { ..button, target: if after is some(survivor) { positions.get(survivor) } else { none } }
+}
+
+// Maps each survivor's old position to its new one.
+fn positions_in(kept: [Size]) -> Map<Size, Size> {
+  claim every was: Size { result.has(was) == kept.has(was) }
+  claim every was, now in result { now < kept.size and kept[now] == was }
+
+  var positions = Map<Size, Size>()
+  for now, was in kept { positions[was] = now }
+  positions
+}

@@ -1,0 +1,65 @@
+import ./outlines { outline }
+
+fn left_of(lines: [Str], features: [Text]) -> Tour { apply(outline(lines), features).tour }
+
+test "next and back skip removed screens, a link is disabled, and the rest are renumbered" {
+  whole = outline(["a >x @x @c", "x #x <a >y", "y #y #ok <x >b", "b #ok <y >c", "c <b > ending"])
+  expect apply(whole, ["x", "y"])
+    == Cut { tour: outline(["a >b @ @c", "b #ok <a >c", "c <b > ending"]), kept: [0, 3, 4] }
+}
+
+test "a screen that nothing leads to any more survives" {
+  expect left_of(["a @x", "x #x @b", "b <x"], ["x"]) == outline(["a @", "b <"])
+}
+
+test "a feature that no screen has is refused" {
+  expect left_of(["a", "b #billing"], ["billing", "biling", "Billing"]) fails :unknown_features([
+    "biling", "Billing",
+  ])
+}
+
+test "removing the start or a required screen is refused" {
+  expect left_of(["a #x >b", "b >c", "c #x required"], ["x"]) fails :removes_required(["a", "c"])
+}
+
+test "stranding a required screen is refused, unless a detour still leads there" {
+  expect left_of(["a >x", "x #x @b", "b required"], ["x"]) fails :strands_required(["b"])
+  expect left_of(["a >x", "x #x >b", "b required"], ["x"]) == outline(["a >b", "b required"])
+}
+
+test "a required screen that was stranded before the cut is refused too" {
+  expect left_of(["a >x", "x #x", "b required"], ["x"]) fails :strands_required(["b"])
+}
+
+type Place = Int where 0 <= it < 5
+
+// The claims say that a bad cut is refused. This is the other half: a fair one isn't.
+test "a cut is made whenever a viewer can still click through to the required screen" (
+  nexts: [Place; 5],
+  links: [Place; 5],
+  is_removed: [Bool; 5],
+  required: Place,
+) {
+  if not is_removed.has(true) or is_removed[start] or is_removed[required] { return }
+  lines = List.filled_by(5, at => {
+    marks =
+      (if is_removed[at] { " #x" } else { "" }) + (if at == required { " required" } else { "" })
+    "{at} >{nexts[at]} @{links[at]}{marks}"
+  })
+
+  // Only a next button can take a viewer into or through a removed screen.
+  var visited = Set.of<Place>([start])
+  for _ in 0..5 {
+    for at in visited.keys() {
+      _ = visited.add(nexts[at])
+      if not is_removed[at] and not is_removed[links[at]] { _ = visited.add(links[at]) }
+    }
+  }
+
+  whole = outline(lines.map(line => line[..]))
+  if visited.has(required) {
+    expect apply(whole, ["x"]).kept.has(required)
+  } else {
+    expect apply(whole, ["x"]) fails :strands_required(["{required}"])
+  }
+}
