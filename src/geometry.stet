@@ -7,9 +7,7 @@ pub type Side = Int where 1 <= it <= longest_side
 
 pub data Dimensions { width: Side, height: Side }
 
-Dimensions is Shown {
-  fn text(self) -> Text { "{@width}x{@height}" }
-}
+pub fn Dimensions.label(self) -> Text { "{@width}x{@height}" }
 
 // `right` and `bottom` are just outside the area.
 pub data Area { left: Coordinate, top: Coordinate, right: Coordinate, bottom: Coordinate }
