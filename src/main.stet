@@ -7,29 +7,47 @@ import ./picture { Picture }
 import ./ppm
 import ./recording
 import ./report
+import ./trim
+
+// Nothing is written until the output is known to be none of the files that were read.
+claim before io.save(out, _, _) {
+  every io.read(source, _) returned _ { io.is_same_file(source, out) returned false }
+}
+
+claim never uses files except [files.read, io.save]
 
 // Cuts features out of a recorded click-through demo.
 data Options { command: Command }
 
 type Command =
+  | trim(demo: cli.File, Trim)  // write a copy of a demo without some features
   | show(demo: cli.File)  // list a demo's screens, buttons and dead ends
   | draw(demo: cli.File, screen: Text, Output)  // write one screen as a PPM picture
   | pack(folder: cli.File, Output)  // make a demo from a folder's tour.json and pictures
+
+data Trim {
+  features: Features,  // remove the screens of this feature
+  out: cli.File,       // the demo to write
+}
+
+type Features = List<Text> where not it.is_empty(), "has to name at least one feature"
 
 data Output {
   out: cli.File,  // the file to write
 }
 
 Options is cli.Cli { command as "COMMAND" }
+Trim is cli.Cli { features as "-c --cut FEATURE", out as "-o --out" }
 Output is cli.Cli { out as "-o --out" }
 
 // Each case holds the message for the user.
-type Failure = bad_input(Text) | write_failed(Text)
+type Failure = refused(Text) | bad_input(Text) | write_failed(Text)
 
 fn main() -> u8 {
   options = cli.read<Options>("demotrim") catch e { return cli.report(e) }
   run(options.command) catch failure {
     return match failure {
+      :refused(message) => report_error(1, "refused: {message}")
       :bad_input(message) => report_error(2, message)
       :write_failed(message) => report_error(3, message)
     }
@@ -44,10 +62,37 @@ fn report_error(exit_code: u8, message: Str) -> u8 {
 
 fn run(command: Command) {
   match command {
+    :trim(source, options) => trim_file(source.path(), options.features, options.out.path())
     :show(source) => show(source.path())
     :draw(source, screen, output) => draw(source.path(), screen, output.out.path())
     :pack(folder, output) => pack(folder.path(), output.out.path())
   }
+}
+
+fn trim_file(source: Path, features: [Text], out: Path) {
+  // All that's saved is a faithful trim of the demo that was read.
+  claim before io.save(_, saved, _) {
+    any io.read(path, _) returned contents {
+      any trim.without(_, _) returned left {
+        identical(path, source)
+          and left.is_faithful(demo.decode(contents), features)
+          and saved == demo.encode(left.demo)
+      }
+    }
+  }
+
+  claim if succeeds { io.save(out, _, _) returned _ }
+
+  original = read_apart_from(source, out)
+  whole = decode(original, source)
+  trimmed = trim.without(whole, features) catch e { fail Failure.refused(report.refusal(e)) }
+  file = demo.encode(trimmed.demo)
+  save(out, file)
+  print(
+    report.savings(whole, original.size, trimmed, file.size)
+      + report.edits(whole, trimmed)
+      + report.warnings(trimmed.demo.tour)
+  )
 }
 
 fn show(source: Path) {

@@ -1,5 +1,8 @@
 // These tests run the real main on a simulated machine.
-import server/scenarios { CommandResult, read_file, read_file_bytes, run_command, write_file }
+import server/scenarios {
+  CommandResult, check_all_or_nothing, check_concurrent, read_file, read_file_bytes, run_command,
+  write_file,
+}
 
 const place = `"x": 0, "y": 0, "width": 1, "height": 1`
 
@@ -113,6 +116,8 @@ test "a file that can't be read or written is reported" with scenarios {
 
 test "no command overwrites its input" with scenarios {
   with_demo(() => {
+    expect run_command("trim whole.demo --cut billing -o crm/../whole.demo")
+      == failed(2, "--out would overwrite whole.demo")
     expect run_command("draw whole.demo home -o ./whole.demo")
       == failed(2, "--out would overwrite whole.demo")
     expect run_command("pack crm -o crm/tour.json")
@@ -120,4 +125,66 @@ test "no command overwrites its input" with scenarios {
     expect run_command("pack crm -o crm/plans.ppm")
       == failed(2, "--out would overwrite crm/plans.ppm")
   })
+}
+
+test "trim reports what it removed, rebuilt, redirected and disabled, and the dead ends"
+    with scenarios {
+  with_demo(() => {
+    result = run_command("trim whole.demo --cut billing --out client.demo")
+    reported = """
+      Kept 4 of 5 screens, in {size_of("client.demo")} bytes, down from {size_of("whole.demo")}.
+      Removed screens (1):
+        billing
+      Rebuilt screens, which may still show parts of removed ones (1):
+        plans: was over billing, now stored whole
+      Redirected buttons (1):
+        home: next "Next" led to billing, now to plans
+      Disabled buttons (3):
+        plans: back "Back" led to billing
+        plans: link "Invoices" led to billing
+        help: link "Pay" led to billing
+      Dead ends (1):
+        help: no way out
+
+      """
+    expect result == CommandResult { stdout: reported }
+  })
+}
+
+test "a survivor draws as it did, and the file has no trace of the removed screen" with scenarios {
+  with_demo(() => {
+    expect run_command("trim whole.demo --cut billing --out client.demo").exit_code == 0
+    expect run_command("draw client.demo plans --out plans.ppm") == CommandResult {}
+    expect read_file("plans.ppm") == plans
+    secret: Str = each("$$$", "billing")
+    expect bytes_of("whole.demo").contains(secret) and not bytes_of("client.demo").contains(secret)
+  })
+}
+
+test "a refused cut leaves the output as it was" with scenarios {
+  with_demo(() => {
+    write_file("client.demo", "earlier")
+    expect run_command("trim whole.demo -c billing -c plans -o client.demo")
+      == failed(1, "refused: after the cut, nothing would lead to these required screens: done")
+    expect run_command("trim whole.demo -c billing -c plan -o client.demo")
+      == failed(1, "refused: no screen has these features: plan")
+    write_file("crm/tour.json", tour_json.replace(`"required"`, `"features": ["x"], "required"`))
+    expect run_command("pack crm -o whole.demo").exit_code == 0
+    expect run_command("trim whole.demo -c x -o client.demo")
+      == failed(1, "refused: the cut would remove these required screens: done")
+    expect run_command("trim whole.demo -o client.demo").exit_code == 2
+    expect read_file("client.demo") == "earlier"
+  })
+}
+
+test "whatever fails, the client's demo is the old one or the new one" with scenarios {
+  with_demo(() => {
+    write_file("client.demo", bytes_of("whole.demo"))
+    check_all_or_nothing("trim whole.demo -c billing -o client.demo", reads: ["show client.demo"])
+  })
+}
+
+test "a trim and another command at once act as if one ran after the other" with scenarios {
+  other: Str = each("pack crm -o client.demo", "show client.demo")
+  with_demo(() => check_concurrent("trim whole.demo -c billing -o client.demo", other))
 }

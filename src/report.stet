@@ -1,8 +1,10 @@
 // What the commands print.
 import printf
+import ./cut { Refusal }
 import ./demo { Demo }
 import ./film { Frame }
 import ./tour { Button, Screen, Tour }
+import ./trim { Trimmed }
 
 pub fn summary(shown: Demo, file_size: Size) -> Text {
   screens = shown.tour.screens.size.with_noun("screen")
@@ -18,6 +20,53 @@ pub fn contents(shown: Demo) -> Text {
   }
 
   report
+}
+
+pub fn refusal(reason: Refusal) -> Text {
+  (problem, names) = match reason {
+    :unknown_features(names) => ("no screen has these features", names)
+    :removes_required(names) => ("the cut would remove these required screens", names)
+    :strands_required(names) =>
+      ("after the cut, nothing would lead to these required screens", names)
+  }
+
+  "{problem}: {names.join(", ")}"
+}
+
+pub fn savings(whole: Demo, whole_size: Size, trimmed: Trimmed, trimmed_size: Size) -> Text {
+  screens = "{trimmed.kept.size.with_commas()} of {whole.tour.screens.size.with_noun("screen")}"
+  comparison = if trimmed_size < whole_size { "down from" } else { "which isn't smaller than" }
+  "Kept {screens}, in {trimmed_size.with_noun("byte")}, {comparison} {whole_size.with_commas()}.\n"
+}
+
+// The screens that a cut removed or rebuilt, and the buttons that it changed.
+pub fn edits(whole: Demo, trimmed: Trimmed) -> Text {
+  survivors = Set.of(trimmed.kept)
+  (before, after) = (whole.tour, trimmed.demo.tour)
+  var rebuilt = List<Text>(), redirected = List<Text>(), disabled = List<Text>()
+  for now, was in trimmed.kept {
+    screen = after.screens[now]
+    if whole.film.frames[was].base is some(base) and not survivors.has(base) {
+      storage = storage_of(trimmed.demo.film.frames[now], after)
+      rebuilt.push("{screen.name}: was over {before.screens[base].name}, now stored {storage}")
+    }
+
+    for index, button in screen.buttons {
+      old_target = before.screens[was].buttons[index].target else continue
+      if survivors.has(old_target) { continue }
+      line = "{screen.name}: {label_of(button)} led to {before.screens[old_target].name}"
+      match button.target {
+        some(target) => redirected.push("{line}, now to {after.screens[target].name}")
+        none => disabled.push(line)
+      }
+    }
+  }
+
+  removed = before.names(before.indexes_where(index => not survivors.has(index)))
+  listing("Removed screens", removed)
+    + listing("Rebuilt screens, which may still show parts of removed ones", rebuilt)
+    + listing("Redirected buttons", redirected)
+    + listing("Disabled buttons", disabled)
 }
 
 // The dead ends, and the screens that a viewer can't get to.

@@ -1,0 +1,29 @@
+// Cuts features out of a whole demo: its screens, its buttons and its pixels.
+import ./cut
+import ./demo { Demo }
+
+// Screen `n` of the trimmed demo was screen `kept[n]` of the whole one.
+pub data Trimmed { demo: Demo, kept: List<Size> }
+
+// All that a client's demo has to be, given the whole one and the features that were cut.
+pub spec fn Trimmed.is_faithful(self, whole: Demo, features: [Text]) -> Bool {
+  cut.are_survivors(@kept, whole.tour, features)
+    and @demo.tour.screens.size == @kept.size
+    and @demo.film.dimensions == whole.film.dimensions
+    and @demo.film.hides_nothing()
+    and cut.Cut { tour: @demo.tour, kept: @kept }.strands_nothing(whole.tour)
+    and every now, was in @kept {
+      cut.is_rerouted(@demo.tour.screens[now], whole.tour.screens[was], @kept) and every x: Int {
+        every y: Int {
+          @demo.film.color_at(now, x, y) == whole.film.color_at(was, x, y)
+        }
+      }
+    }
+}
+
+pub fn without(whole: Demo, features: [Text]) -> Trimmed {
+  claim if succeeds { result.is_faithful(whole, features) }
+
+  left = cut.apply(whole.tour, features)
+  Trimmed { demo: Demo { tour: left.tour, film: whole.film.keep(left.kept) }, kept: left.kept }
+}
