@@ -35,6 +35,7 @@ fn cheapest(wanted: Survey, blank: Survey, earlier: [Survey]) -> Size? {
 
   // Recent screens tend to be the most alike, so starting with them cuts the others short.
   for index in reverse 0..earlier.size {
+    if least == 0 { break }
     estimate = cost(wanted, earlier[index], least)
     if estimate < least { (best, least) = (index, estimate) }
   }
