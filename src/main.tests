@@ -188,3 +188,29 @@ test "a trim and another command at once act as if one ran after the other" with
   other: Str = each("pack crm -o client.demo", "show client.demo")
   with_demo(() => check_concurrent("trim whole.demo -c billing -o client.demo", other))
 }
+
+test "a demo that grows without its removed base is written, and the report says so"
+    with scenarios {
+  // Each survivor changes its own stripe of the hub, so over another survivor it takes two stripes.
+  stripes = List.filled(4, "aaabbb".repeat(64))
+  with_demo(() => {
+    var screens: List<Text> = [`{"name": "home", "picture": "home"}`]
+    screens.push(`{"name": "hub", "picture": "hub", "features": ["hub"]}`)
+    write_file("crm/home", "P6 512 1 255 " + "h".repeat(3 * 512))
+    write_file("crm/hub", "P6 512 1 255 " + stripes.join(""))
+    for index in 0..stripes.size {
+      var changed = copy stripes
+      changed[index] = "cccddd".repeat(64)
+      write_file("crm/{index}", "P6 512 1 255 " + changed.join(""))
+      screens.push("\{\"name\": \"{index}\", \"picture\": \"{index}\"}")
+    }
+
+    write_file("crm/tour.json", "\{\"screens\": [{screens.join(", ")}]}")
+    expect run_command("pack crm -o whole.demo").exit_code == 0
+    result = run_command("trim whole.demo -c hub -o client.demo")
+    (before, after) = (size_of("whole.demo").with_commas(), size_of("client.demo").with_commas())
+    expect result.exit_code == 0
+    expect result.stdout.lines()[0]
+      == "Kept 5 of 6 screens, in {after} bytes, which isn't smaller than {before}."
+  })
+}
