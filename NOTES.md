@@ -19,3 +19,15 @@
 5. A cut that strands a required screen is refused, and nothing is written.
 6. The report names every dead end in the tour.
 7. My original demo is never overwritten.
+
+## Other rules
+- A required screen that couldn't be reached even before the cut gets the cut refused too.
+- A survivor that can't be reached, and isn't required, stays in the demo and is reported.
+- Of two survivors that are equally near, a redirected button goes to the earlier in the demo.
+- A disabled button keeps its label and its place, as its screen keeps the pixels that draw it.
+- Dead ends are reported whether or not the cut caused them. In a tour with no ending, every screen
+  that can be reached is one.
+- `--out` replaces a file that's already there, unless it's one of the command's inputs.
+- `pack` refuses a name in tour.json that it doesn't know, two screens with one name, a button past
+  a screen's edge, and a picture outside the folder.
+- A picture's sides are from 1 to 65,535 pixels.
