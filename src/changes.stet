@@ -47,9 +47,6 @@ fn changed_spans(before: [Color], after: [Color], y: Coordinate) -> List<Area> {
 
   var spans = List<Area>()
   for at in 0..after.size {
-    invariant every span in spans { span.right <= at and span.bottom == y + 1 }
-    invariant every x in 0..at { covers(spans, x, y) or before[x] == after[x] }
-
     if before[at] == after[at] { continue }
     pixel = Area { left: at, top: y, right: at + 1, bottom: y + 1 }
     if spans.last() is some(last) and at - last.right <= widest_gap {

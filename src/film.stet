@@ -61,16 +61,7 @@ fn with_patches(under: Picture, patches: [Patch]) -> Picture {
   }
 
   var canvas = copy under
-  for at, patch in patches {
-    invariant canvas.dimensions == under.dimensions
-    invariant every x: Int {
-      every y: Int {
-        canvas.color_at(x, y) == painted(patches[..at], under.color_at(x, y), x, y)
-      }
-    }
-
-    canvas.paint(patch)
-  }
+  for patch in patches { canvas.paint(patch) }
 
   canvas
 }

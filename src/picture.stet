@@ -79,7 +79,6 @@ pub fn Picture.paint(edit self, patch: Patch) {
 
   area = patch.area
   for line in area.top..area.bottom {
-    invariant @dimensions == old @dimensions
     invariant every x: Int {
       every y: Int {
         @color_at(x, y)

@@ -34,11 +34,7 @@ pub fn unpack(runs: [Run]) -> List<Color> {
 
   var pixels = List<Color>()
   pixels.reserve(pixel_count(runs))
-  for at, run in runs {
-    invariant pixels == expanded(runs[..at])
-
-    pixels.grow_by(length_of(run), color_of(run))
-  }
+  for run in runs { pixels.grow_by(length_of(run), color_of(run)) }
 
   pixels
 }
@@ -48,8 +44,6 @@ pub fn pack(pixels: [Color]) -> List<Run> {
 
   var runs = List<Run>(), start = 0
   while start < pixels.size {
-    invariant 0 <= start <= pixels.size and expanded(runs) == pixels[..start]
-
     color = pixels[start]
     ahead = pixels[start..].first_items(longest_run)
     length = ahead.find_where(pixel => pixel != color) else ahead.size

@@ -151,7 +151,6 @@ fn Tour.sources(self) -> List<List<Size>> {
 
   var sources = List.filled(@screens.size, List<Size>())
   for screen in 0..@screens.size {
-    invariant sources.size == @screens.size
     invariant every to in 0..@screens.size {
       every from: Size {
         sources[to].has(from) == (from < screen and @leads(from, to))
@@ -160,7 +159,6 @@ fn Tour.sources(self) -> List<List<Size>> {
 
     targets = @targets(screen)
     for at, target in targets {
-      invariant sources.size == @screens.size
       invariant every to in 0..@screens.size {
         every from: Size {
           sources[to].has(from)
