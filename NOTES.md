@@ -30,4 +30,5 @@
 - `--out` replaces a file that's already there, unless it's one of the command's inputs.
 - `pack` refuses a name in tour.json that it doesn't know, two screens with one name, a button past
   a screen's edge, and a picture outside the folder.
+- `trim`, `show` and `draw` refuse a demo in which two screens have one name.
 - A picture's sides are from 1 to 65,535 pixels.

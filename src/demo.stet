@@ -23,9 +23,11 @@ pub table Unreadable | message: Str {
   not_a_demo         | "it isn't a demo of a version that this program reads"
   damaged            | "it's damaged or incomplete"
   malformed          | "its screens or buttons break the format's rules"
+  repeated_name      | "two of its screens have the same name"
 }
 
 pub fn encode(demo: Demo) -> List<u8> {
+  proved require demo.tour.has_distinct_names()
   claim decode(result) == demo
 
   var file = concat([signature, bytes.encode(demo)])
@@ -34,8 +36,12 @@ pub fn encode(demo: Demo) -> List<u8> {
 }
 
 pub fn decode(file: [u8]) -> Demo {
+  claim if succeeds { result.tour.has_distinct_names() }
+
   if not file.starts_with(signature) { fail Unreadable.not_a_demo }
   end = file.size - checksum_size
   if end < signature.size or file.le32(end) != crc.crc32(0, file[..end]) { fail Unreadable.damaged }
-  bytes.try_decode<Demo>(file[signature.size..end]) else fail Unreadable.malformed
+  demo = bytes.try_decode<Demo>(file[signature.size..end]) else fail Unreadable.malformed
+  if demo.tour.repeats_a_name() { fail Unreadable.repeated_name }
+  demo
 }

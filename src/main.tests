@@ -1,4 +1,5 @@
 // These tests run the real main on a simulated machine.
+import crc
 import server/scenarios {
   CommandResult, check_all_or_nothing, check_concurrent, read_file, read_file_bytes, run_command,
   write_file,
@@ -111,6 +112,18 @@ test "a file that can't be read or written is reported" with scenarios {
     expect run_command("show crm/home.ppm")
       == failed(2, "crm/home.ppm: it isn't a demo of a version that this program reads")
     expect run_command("pack crm -o no/x") == failed(3, "no/x: no such file or folder")
+  })
+}
+
+test "a demo with two screens of one name is refused by each command that reads it" with scenarios {
+  command: Str =
+    each("show twins.demo", "draw twins.demo home -o x", "trim twins.demo -c billing -o x")
+  with_demo(() => {
+    var forged = bytes_of("whole.demo")[..size_of("whole.demo") - 4].replace("help", "home")
+    forged.put_le32(crc.crc32(0, forged))
+    write_file("twins.demo", forged)
+    expect run_command(command) == failed(2, "twins.demo: two of its screens have the same name")
+    expect read_file_bytes("x") is none
   })
 }
 

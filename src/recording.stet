@@ -31,6 +31,8 @@ pub data Mistake { message: Text }
 
 // `load` is given each picture's name, as it's written in the recording.
 pub fn pack<E>(source: [u8], load: fn(Str) -> Picture fails E) -> Demo {
+  claim if succeeds { result.tour.has_distinct_names() }
+
   // It's read strictly, since a screen whose "features" was misspelled would survive their cut.
   recording = json.decode_strict<Recording>(source) catch e { fail Mistake { message: "{e}" } }
   if recording.screens.is_empty() { fail Mistake { message: "there are no screens" } }
@@ -56,8 +58,14 @@ pub fn pack<E>(source: [u8], load: fn(Str) -> Picture fails E) -> Demo {
 }
 
 fn positions_by_name(screens: [RecordedScreen]) -> Map<Text, Size> {
+  claim succeeds == screens.all_distinct(screen => screen.name)
+
   var positions = Map<Text, Size>()
   for index, screen in screens {
+    invariant every name: Text {
+      positions.has(name) == any earlier in 0..index { screens[earlier].name == name }
+    }
+
     if positions.has(screen.name) { fail screen.mistake("another screen has that name") }
     positions[screen.name] = index
   }

@@ -31,6 +31,15 @@ pub data Tour { screens: List<Screen> }
     }
   }
 
+// Commands and reports pick out a screen by its name alone.
+pub spec fn Tour.has_distinct_names(self) -> Bool { @screens.all_distinct(screen => screen.name) }
+
+pub fn Tour.repeats_a_name(self) -> Bool {
+  claim result == (not @has_distinct_names())
+
+  Set.of(@screens.map(screen => screen.name)).size < @screens.size
+}
+
 pub spec fn Tour.leads(self, from: Int, to: Int) -> Bool {
   0 <= from < @screens.size and any button in @screens[from].buttons { button.target == to }
 }

@@ -23,6 +23,7 @@ pub spec fn Trimmed.is_faithful(self, whole: Demo, features: [Text]) -> Bool {
 
 pub fn without(whole: Demo, features: [Text]) -> Trimmed {
   claim if succeeds { result.is_faithful(whole, features) }
+  claim if succeeds and whole.tour.has_distinct_names() { result.demo.tour.has_distinct_names() }
 
   left = cut.apply(whole.tour, features)
   Trimmed { demo: Demo { tour: left.tour, film: whole.film.keep(left.kept) }, kept: left.kept }
