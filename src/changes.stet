@@ -1,5 +1,5 @@
 // Finds a few rectangles that cover every difference between two pictures.
-import ./geometry { Area, Coordinate, longest_side }
+import ./geometry { Area, Coordinate, covers, longest_side }
 import ./picture { Picture }
 import ./runs { Color }
 
@@ -9,10 +9,6 @@ const widest_gap = 32  // Changes in a row that are this close share a rectangle
 // A rectangle takes in up to this many unchanged pixels each time it grows.
 const most_waste = 1024
 const growing_count = 64  // Only the latest rectangles can grow, which keeps the search short.
-
-pub spec fn covers(areas: [Area], x: Int, y: Int) -> Bool {
-  any area in areas { area.has(x, y) }
-}
 
 pub fn changed_areas(before: Picture, after: Picture) -> List<Area> {
   require before.dimensions == after.dimensions

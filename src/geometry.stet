@@ -17,7 +17,11 @@ pub fn Area.width(self) -> Int { @right - @left }
 pub fn Area.height(self) -> Int { @bottom - @top }
 pub fn Area.pixel_count(self) -> Int { @width() * @height() }
 
-pub spec fn Area.has(self, x: Int, y: Int) -> Bool { @left <= x < @right and @top <= y < @bottom }
+pub fn Area.has(self, x: Int, y: Int) -> Bool { @left <= x < @right and @top <= y < @bottom }
+
+pub spec fn covers(areas: [Area], x: Int, y: Int) -> Bool {
+  any area in areas { area.has(x, y) }
+}
 
 pub fn Area.is_within(self, screen: Dimensions) -> Bool {
   @right <= screen.width and @bottom <= screen.height
