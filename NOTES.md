@@ -10,6 +10,10 @@
 - **When is a button redirected, and when is it disabled?** The spec doesn't say. Next and back
   buttons skip over removed screens. A link is disabled, since a "Billing" link that opened some
   other page would mislead the client.
+- **Which button takes a click where several overlap?** The spec doesn't say, and there's no player
+  here to ask. The last in the screen's list does, even if it's disabled, so a cut never uncovers a
+  button. One that later buttons wholly cover stays in the demo, but doesn't count as a way to
+  anywhere. A player with another rule could strand a screen that `trim` counts as reachable.
 
 ## Rules that must always hold
 1. Every screen of a feature that I cut is gone, and every other screen is still there.
@@ -25,6 +29,7 @@
 - A survivor that can't be reached, and isn't required, stays in the demo and is reported.
 - Of two survivors that are equally near, a redirected button goes to the earlier in the demo.
 - A disabled button keeps its label and its place, as its screen keeps the pixels that draw it.
+- `show` marks a button that can't be clicked as `(covered)`.
 - Dead ends are reported whether or not the cut caused them. In a tour with no ending, every screen
   that can be reached is one.
 - `--out` replaces a file that's already there, unless it's one of the command's inputs.

@@ -32,8 +32,11 @@ fn landings(whole: Tour, kept: [Size], role: Role) -> Landings {
   var removed_sources = List.filled(whole.screens.size, List<Size>())
   for index, screen in whole.screens {
     if survivors.has(index) { continue }
-    for button in screen.buttons {
-      if button.role == role and button.target is some(to) { removed_sources[to].push(index) }
+    is_clickable = screen.clickable()
+    for at, button in screen.buttons {
+      if is_clickable[at] and button.role == role and button.target is some(to) {
+        removed_sources[to].push(index)
+      }
     }
   }
 

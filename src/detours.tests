@@ -18,6 +18,7 @@ expect detour(["a >x", "x #x >a"]) == "nowhere"
 expect detour(["a >x", "x #x >a >y", "y #x >b", "b"]) == "b"
 expect detour(["a >x", "x #x >y >c", "y #x >b", "b", "c"]) == "c"
 expect detour(["a >x", "x #x >c >b", "b", "c"]) == "b"
+expect detour(["a >x", "x #x >b^ >c", "b", "c"]) == "c"
 
 type Place = Int where 0 <= it < 6
 

@@ -5,23 +5,23 @@ import server/scenarios {
   write_file,
 }
 
-const place = `"x": 0, "y": 0, "width": 1, "height": 1`
+fn place(x: Int) -> Text { `"y": 0, "width": 1, "height": 1, "x": ` + "{x}" }
 
 // "plans" is a small change to "billing", which also shows a secret, in the color "$$$".
 const tour_json = """
   \{"screens": [
     \{"name": "home", "picture": "home.ppm", "buttons": [
-      \{"label": "Next", "role": "next", "to": "billing", {place}},
-      \{"label": "Help", "to": "help", {place}}]},
+      \{"label": "Next", "role": "next", "to": "billing", {place(0)}},
+      \{"label": "Help", "to": "help", {place(1)}}]},
     \{"name": "billing", "picture": "billing.ppm", "features": ["billing"], "buttons": [
-      \{"label": "Next", "role": "next", "to": "plans", {place}}]},
+      \{"label": "Next", "role": "next", "to": "plans", {place(0)}}]},
     \{"name": "plans", "picture": "plans.ppm", "features": ["plans"], "buttons": [
-      \{"label": "Back", "role": "back", "to": "billing", {place}},
-      \{"label": "Invoices", "to": "billing", {place}},
-      \{"label": "Sign up", "to": "done", {place}}]},
+      \{"label": "Back", "role": "back", "to": "billing", {place(0)}},
+      \{"label": "Invoices", "to": "billing", {place(1)}},
+      \{"label": "Sign up", "to": "done", {place(2)}}]},
     \{"name": "done", "picture": "home.ppm", "required": true, "ending": true},
     \{"name": "help", "picture": "home.ppm", "buttons": [
-      \{"label": "Pay", "to": "billing", {place}}]}]}
+      \{"label": "Pay", "to": "billing", {place(0)}}]}]}
   """
 
 const home = "P6\n66 1\n255\n" + "hhh".repeat(66)
@@ -187,6 +187,32 @@ test "a refused cut leaves the output as it was" with scenarios {
       == failed(1, "refused: the cut would remove these required screens: done")
     expect run_command("trim whole.demo -o client.demo").exit_code == 2
     expect read_file("client.demo") == "earlier"
+  })
+}
+
+test "a link between two larger ones doesn't keep a required screen in reach" with scenarios {
+  wide = `"x": 0, "y": 0, "width": 3, "height": 1`
+  buried = """
+    \{"screens": [
+      \{"name": "home", "picture": "home.ppm", "buttons": [
+        \{"label": "Under", "to": "billing", {wide}},
+        \{"label": "Sign up", "to": "done", {place(1)}},
+        \{"label": "Over", "to": "billing", {wide}}]},
+      \{"name": "billing", "picture": "billing.ppm", "features": ["billing"], "buttons": [
+        \{"label": "Sign up", "to": "done", {place(0)}}]},
+      \{"name": "done", "picture": "home.ppm", "required": true, "ending": true}]}
+    """
+  with_demo(() => {
+    write_file("crm/tour.json", buried)
+    expect run_command("pack crm -o whole.demo").exit_code == 0
+    expect run_command("show whole.demo").stdout.lines()[2..5] == [
+      `  link "Under" (covered) -> billing`,
+      `  link "Sign up" (covered) -> done`,
+      `  link "Over" -> billing`,
+    ]
+    expect run_command("trim whole.demo -c billing -o client.demo")
+      == failed(1, "refused: after the cut, nothing would lead to these required screens: done")
+    expect read_file_bytes("client.demo") is none
   })
 }
 

@@ -3,7 +3,8 @@ import ./geometry { Area }
 import ./tour { Button, Role, Screen, Tour }
 
 // A line is a screen's name and then any of: required, ending, #FEATURE, and buttons to other
-// screens, which are >NEXT, <BACK and @LINK. A button that names no screen is disabled.
+// screens, which are >NEXT, <BACK and @LINK. A button that names no screen is disabled. Each
+// button has a pixel to itself, but one that ends with ^ is under the next.
 pub fn outline(lines: [Str]) -> Tour {
   names = lines.map(line => line.cut(' ').0)
   screens = lines.map(line => {
@@ -13,21 +14,33 @@ pub fn outline(lines: [Str]) -> Tour {
       features: words.filter_map(word => word.strip_prefix("#")).map(name => tour.Feature(name)),
       is_required: words.has("required"),
       is_ending: words.has("ending"),
-      buttons: words.filter_map(word => button(word, names)),
+      buttons: buttons(words, names),
     }
   })
 
   Tour { screens }
 }
 
-fn button(word: Str, names: [Str]) -> Button? {
-  role: Role = match word[0] {
-    '>' => :next
-    '<' => :back
-    '@' => :link
-    else => return none
+fn buttons(words: [Str], names: [Str]) -> List<Button> {
+  var row = List<Button>(), left = 0
+  for word in words {
+    role: Role = match word[0] {
+      '>' => :next
+      '<' => :back
+      '@' => :link
+      else => continue
+    }
+
+    area = Area { left, top: 0, right: left + 1, bottom: 1 }
+    row.push(Button {
+      label: role.name,
+      area,
+      role,
+      target: names.find(word[1..].trim_suffix("^")),
+    })
+
+    if not word.ends_with("^") { left += 1 }
   }
 
-  area = Area { left: 0, top: 0, right: 1, bottom: 1 }
-  Button { label: role.name, area, role, target: names.find(word[1..]) }
+  row
 }

@@ -5,7 +5,7 @@ const sample = """
   \{"screens": [
     \{"name": "a", "picture": "aa", "required": true, "buttons": [
       \{"label": "next", "role": "next", "to": "b", "x": 0, "y": 0, "width": 1, "height": 1},
-      \{"label": "link", "x": 0, "y": 0, "width": 1, "height": 1}]},
+      \{"label": "link", "x": 1, "y": 0, "width": 1, "height": 1}]},
     \{"name": "b", "picture": "ab", "features": ["x"], "ending": true}]}
   """
 

@@ -15,7 +15,13 @@ pub fn contents(shown: Demo) -> Text {
   var report = ""
   for index, screen in shown.tour.screens {
     storage = storage_of(shown.film.frames[index], shown.tour)
-    buttons = screen.buttons.map(button => "{label_of(button)} -> {target_of(button, shown.tour)}")
+    is_clickable = screen.clickable()
+    buttons = List.filled_by(screen.buttons.size, at => {
+      button = screen.buttons[at]
+      mark = if is_clickable[at] { "" } else { " (covered)" }
+      "{label_of(button)}{mark} -> {target_of(button, shown.tour)}"
+    })
+
     report.add(section("{screen.name}{marks_of(screen)}, stored {storage}", buttons))
   }
 
@@ -73,7 +79,7 @@ pub fn edits(whole: Demo, trimmed: Trimmed) -> Text {
 pub fn warnings(checked: Tour) -> Text {
   dead_ends = checked.dead_ends().map(index => {
     screen = checked.screens[index]
-    has_way_out = screen.buttons.any(button => button.target is some(target) and target != index)
+    has_way_out = checked.targets(index).any(target => target != index)
     "{screen.name}: {if has_way_out { "no way to an ending" } else { "no way out" }}"
   })
 

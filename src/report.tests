@@ -35,3 +35,7 @@ test "in a long tour with no ending, every screen is named" {
   named = List.filled_by(1001, at => "  {at}: no way to an ending\n")
   expect warnings(outline(ring.map(line => line[..]))) == "Dead ends (1,001):\n" + named.join("")
 }
+
+test "a covered button isn't a way out" {
+  expect warnings(outline(["a ending @b", "b <a^ @"])) == "Dead ends (1):\n  b: no way out\n"
+}

@@ -3,6 +3,7 @@ part proofs/tour
 
 import graph
 import ./geometry { Area }
+import ./overlaps
 
 pub const start = 0  // A tour starts at its first screen.
 
@@ -24,6 +25,39 @@ pub data Screen {
   buttons: List<Button>,
 }
 
+// A click goes to the last button that has that pixel, even if that one is disabled. So a cut never
+// uncovers a button.
+pub spec fn Screen.takes_click(self, button: Int, x: Int, y: Int) -> Bool {
+  0 <= button < @buttons.size
+    and @buttons[button].area.has(x, y)
+    and every later in button + 1..@buttons.size { not @buttons[later].area.has(x, y) }
+}
+
+pub spec fn Screen.can_click(self, button: Int) -> Bool {
+  opaque
+
+  any x: Int {
+    any y: Int { @takes_click(button, x, y) }
+  }
+}
+
+// For each button, whether a viewer can click it.
+pub fn Screen.clickable(self) -> List<Bool> {
+  claim result.size == @buttons.size
+  claim every button, is_clickable in result { is_clickable == @can_click(button) }
+
+  areas = @buttons.map(button => button.area)
+  var flags = List<Bool>()
+  for button, area in areas {
+    uncovered = overlaps.uncovered_point(area, areas[button + 1..])
+    prove if uncovered is some(point) { @takes_click(button, point.x, point.y) }
+    prove (uncovered is not none) == @can_click(button)
+    flags.push(uncovered is not none)
+  }
+
+  flags
+}
+
 pub data Tour { screens: List<Screen> }
   where screens.size > 0 and every screen in screens {
     every button in screen.buttons {
@@ -40,8 +74,11 @@ pub fn Tour.repeats_a_name(self) -> Bool {
   Set.of(@screens.map(screen => screen.name)).size < @screens.size
 }
 
+// Whether one click takes a viewer from one screen to the other.
 pub spec fn Tour.leads(self, from: Int, to: Int) -> Bool {
-  0 <= from < @screens.size and any button in @screens[from].buttons { button.target == to }
+  0 <= from < @screens.size and any index, button in @screens[from].buttons {
+    button.target == to and @screens[from].can_click(index)
+  }
 }
 
 // Whether a viewer can get from the start to the screen.
@@ -117,7 +154,14 @@ pub fn Tour.names(self, indexes: [Size]) -> List<Text> {
 fn Tour.reachable(self) -> Set<Size> {
   claim every screen in 0..@screens.size { result.has(screen) == @can_reach(screen) }
 
-  found = graph.reachable<Size>([start], screen => @targets(screen))
+  targets = List.filled_by(@screens.size, screen => @targets(screen))
+  found = graph.reachable<Size>([start], screen => targets[screen])
+  prove every from in found.keys() {
+    every to: Size {
+      if @leads(from, to) { targets[from].has(to) and found.has(to) }
+    }
+  }
+
   proof search_from_start_is_exact(self, found.keys())
   found
 }
@@ -145,13 +189,20 @@ fn Tour.finishing(self) -> Set<Size> {
   found
 }
 
-fn Tour.targets(self, screen: Size) -> List<Size> {
+// The screens that are one click from this one.
+pub fn Tour.targets(self, screen: Size) -> List<Size> {
   claim every to: Size { result.has(to) == @leads(screen, to) }
 
-  @screens[screen].buttons.filter_map(button => button.target)
+  is_clickable = @screens[screen].clickable()
+  var targets = List<Size>()
+  for index, button in @screens[screen].buttons {
+    if is_clickable[index] and button.target is some(to) { targets.push(to) }
+  }
+
+  targets
 }
 
-// For each screen, those that have a button to it.
+// For each screen, those from which one click leads to it.
 fn Tour.sources(self) -> List<List<Size>> {
   claim result.size == @screens.size
   claim every to in 0..@screens.size {
