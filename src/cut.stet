@@ -17,9 +17,8 @@ pub spec fn is_banned(screen: Screen, features: [Text]) -> Bool {
 
 // Whether `kept` has each screen that isn't banned, once and in order, and no others.
 pub spec fn are_survivors(kept: [Size], whole: Tour, features: [Text]) -> Bool {
-  (every now, was in kept {
-    was < whole.screens.size and every i in 0..now { kept[i] < was }
-  }) and every was, screen in whole.screens { kept.has(was) == (not is_banned(screen, features)) }
+  whole.is_selection(kept)
+    and every was, screen in whole.screens { kept.has(was) == (not is_banned(screen, features)) }
 }
 
 // Whether a screen is as it was, except that a button to a removed screen is disabled or leads to a
@@ -91,6 +90,7 @@ fn belongs_to(screen: Screen, features: [Text]) -> Bool {
 
 fn with_only(whole: Tour, kept: [Size]) -> Tour {
   require kept.size > 0 and every was in kept { was < whole.screens.size }
+  proved require whole.is_selection(kept)
   claim result.screens.size == kept.size
   claim every now, was in kept { is_rerouted(result.screens[now], whole.screens[was], kept) }
 

@@ -81,6 +81,13 @@ pub spec fn Tour.leads(self, from: Int, to: Int) -> Bool {
   }
 }
 
+// The same, by a button that has this role.
+pub spec fn Tour.leads_by(self, role: Role, from: Int, to: Int) -> Bool {
+  0 <= from < @screens.size and any index, button in @screens[from].buttons {
+    button.role == role and button.target == to and @screens[from].can_click(index)
+  }
+}
+
 // Whether a viewer can get from the start to the screen.
 pub spec fn Tour.can_reach(self, screen: Int) -> Bool {
   any clicks: Size { @reaches_within(screen, clicks) }
@@ -130,6 +137,13 @@ pub fn Tour.unreachable(self) -> List<Size> {
 
   reachable = @reachable()
   @indexes_where(screen => not reachable.has(screen))
+}
+
+// Whether these are some of the tour's screens, each once and in order.
+pub spec fn Tour.is_selection(self, indexes: [Size]) -> Bool {
+  every at, index in indexes {
+    index < @screens.size and every earlier in 0..at { indexes[earlier] < index }
+  }
 }
 
 pub fn Tour.indexes_where(self, passes: fn(Size) -> Bool) -> List<Size> {
