@@ -1,5 +1,5 @@
 // Removes the screens of some features from a tour, or refuses to.
-import ./detours { Detours }
+import ./detours { Detours, Routes }
 import ./tour { Button, Screen, Tour, start }
 
 // The tour that's left. Its screen `n` was screen `kept[n]` of the whole tour.
@@ -38,6 +38,31 @@ pub spec fn is_retargeted(now: Button, was: Button, kept: [Size]) -> Bool {
   }
 }
 
+// Whether each next or back button of screen `from` that led to a removed screen takes its detour.
+pub spec fn takes_detours(now: Screen, whole: Tour, from: Size, kept: [Size]) -> Bool {
+  from < whole.screens.size and every i, was in whole.screens[from].buttons {
+    i < now.buttons.size
+      and takes_detour(now.buttons[i], was, from, Routes { whole, kept, role: was.role })
+  }
+}
+
+pub spec fn takes_detour(now: Button, was: Button, from: Size, routes: Routes) -> Bool {
+  before = was.target else return true
+  was.role is :link or routes.kept.has(before) or match now.target {
+    none => routes.is_detour(before, from, none)
+    some(target) =>
+      target < routes.kept.size and routes.is_detour(before, from, routes.kept[target])
+  }
+}
+
+// Whether the cut leaves just the screens and the buttons that it should.
+pub spec fn Cut.is_exact(self, whole: Tour, features: [Text]) -> Bool {
+  are_survivors(@kept, whole, features) and every now, was in @kept {
+    is_rerouted(@tour.screens[now], whole.screens[was], @kept)
+      and takes_detours(@tour.screens[now], whole, was, @kept)
+  }
+}
+
 // Whether the start is still the start, and a viewer can get from it to every required screen.
 pub spec fn Cut.strands_nothing(self, whole: Tour) -> Bool {
   @kept[start] == start and every was, screen in whole.screens {
@@ -48,13 +73,7 @@ pub spec fn Cut.strands_nothing(self, whole: Tour) -> Bool {
 }
 
 pub fn apply(whole: Tour, features: [Text]) -> Cut {
-  claim if succeeds { are_survivors(result.kept, whole, features) }
-  claim if succeeds {
-    every now, was in result.kept {
-      is_rerouted(result.tour.screens[now], whole.screens[was], result.kept)
-    }
-  }
-
+  claim if succeeds { result.is_exact(whole, features) }
   claim if succeeds { result.strands_nothing(whole) }
   claim if succeeds {
     every feature in features {
@@ -93,6 +112,7 @@ fn with_only(whole: Tour, kept: [Size]) -> Tour {
   proved require whole.is_selection(kept)
   claim result.screens.size == kept.size
   claim every now, was in kept { is_rerouted(result.screens[now], whole.screens[was], kept) }
+  claim every now, was in kept { takes_detours(result.screens[now], whole, was, kept) }
 
   detours = Detours.new(whole, kept)
   positions = positions_in(kept)

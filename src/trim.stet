@@ -7,13 +7,14 @@ pub data Trimmed { demo: Demo, kept: List<Size> }
 
 // All that a client's demo has to be, given the whole one and the features that were cut.
 pub spec fn Trimmed.is_faithful(self, whole: Demo, features: [Text]) -> Bool {
-  cut.are_survivors(@kept, whole.tour, features)
-    and @demo.tour.screens.size == @kept.size
+  if @demo.tour.screens.size != @kept.size { return false }
+  left = cut.Cut { tour: @demo.tour, kept: @kept }
+  left.is_exact(whole.tour, features)
+    and left.strands_nothing(whole.tour)
     and @demo.film.dimensions == whole.film.dimensions
     and @demo.film.hides_nothing()
-    and cut.Cut { tour: @demo.tour, kept: @kept }.strands_nothing(whole.tour)
     and every now, was in @kept {
-      cut.is_rerouted(@demo.tour.screens[now], whole.tour.screens[was], @kept) and every x: Int {
+      every x: Int {
         every y: Int {
           @demo.film.color_at(now, x, y) == whole.film.color_at(was, x, y)
         }
