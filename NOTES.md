@@ -27,7 +27,8 @@
 ## Other rules
 - A required screen that couldn't be reached even before the cut gets the cut refused too.
 - A survivor that can't be reached, and isn't required, stays in the demo and is reported.
-- Of two survivors that are equally near, a redirected button goes to the earlier in the demo.
+- Of two survivors that are equally near, a redirected button goes to the earlier in the demo. It
+  doesn't prefer a required one, so a cut is refused if only a fork's other branch leads there.
 - A disabled button keeps its label and its place, as its screen keeps the pixels that draw it.
 - `show` marks a button that can't be clicked as `(covered)`.
 - Dead ends are reported whether or not the cut caused them. In a tour with no ending, every screen

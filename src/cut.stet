@@ -1,4 +1,6 @@
 // Removes the screens of some features from a tour, or refuses to.
+part proofs/cut
+
 import ./detours { Detours, Routes }
 import ./tour { Button, Screen, Tour, start }
 
@@ -72,14 +74,25 @@ pub spec fn Cut.strands_nothing(self, whole: Tour) -> Bool {
   }
 }
 
-pub fn apply(whole: Tour, features: [Text]) -> Cut {
-  claim if succeeds { result.is_exact(whole, features) }
-  claim if succeeds { result.strands_nothing(whole) }
-  claim if succeeds {
-    every feature in features {
-      any screen in whole.screens { screen.features.has(feature) }
+pub spec fn are_known(features: [Text], whole: Tour) -> Bool {
+  every feature in features {
+    any screen in whole.screens {
+      any own in screen.features { own == feature }
     }
   }
+}
+
+// Whether there's no reason to refuse a cut of these features.
+pub spec fn is_fair(whole: Tour, features: [Text]) -> Bool {
+  are_known(features, whole) and any left: Cut {
+    left.is_exact(whole, features) and left.strands_nothing(whole)
+  }
+}
+
+pub fn apply(whole: Tour, features: [Text]) -> Cut {
+  claim succeeds == is_fair(whole, features)
+  claim if succeeds { result.is_exact(whole, features) }
+  claim if succeeds { result.strands_nothing(whole) }
 
   // A misspelled name would otherwise leave the feature in the client's demo.
   unknown =
@@ -91,14 +104,27 @@ pub fn apply(whole: Tour, features: [Text]) -> Cut {
       and belongs_to(whole.screens[index], features)
   })
 
+  prove if lost.first() is some(index) {
+    (index == start or whole.screens[index].is_required)
+      and is_banned(whole.screens[index], features)
+  }
+
   if not lost.is_empty() { fail Refusal.removes_required(whole.names(lost)) }
 
   kept = whole.indexes_where(index => not belongs_to(whole.screens[index], features))
-  left = with_only(whole, kept)
-  stranded = left.unreachable().filter(index => left.screens[index].is_required)
-  if not stranded.is_empty() { fail Refusal.strands_required(left.names(stranded)) }
+  made = Cut { tour: with_only(whole, kept), kept }
+  prove made.is_exact(whole, features)
+  prove every other: Cut {
+    if other.is_exact(whole, features) { other == made }
+  } by {
+    exact_cut_is_unique(other, made, whole, features)
+  }
 
-  Cut { tour: left, kept }
+  stranded = made.tour.unreachable().filter(index => made.tour.screens[index].is_required)
+  if not stranded.is_empty() { fail Refusal.strands_required(made.tour.names(stranded)) }
+
+  prove made.strands_nothing(whole)
+  made
 }
 
 fn belongs_to(screen: Screen, features: [Text]) -> Bool {

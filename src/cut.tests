@@ -31,9 +31,15 @@ test "a required screen that was stranded before the cut is refused too" {
   expect left_of(["a >x", "x #x", "b required"], ["x"]) fails :strands_required(["b"])
 }
 
+test "a detour takes one branch of a fork, so a required screen on the other is stranded" {
+  expect left_of(["a >x", "x #x >b >c", "b", "c required"], ["x"]) fails :strands_required(["c"])
+  expect left_of(["a >x", "x #x >b >c", "b required", "c"], ["x"])
+    == outline(["a >b", "b required", "c"])
+}
+
 type Place = Int where 0 <= it < 5
 
-// The claims say that a bad cut is refused. This is the other half: a fair one isn't.
+// This decides what's fair from the whole tour alone, without the detours that the claims use.
 test "a cut is made whenever a viewer can still click through to the required screen" (
   nexts: [Place; 5],
   links: [Place; 5],

@@ -2,6 +2,7 @@
 import cli
 import io
 import system
+import ./cut
 import ./demo { Demo }
 import ./picture { Picture }
 import ./ppm
@@ -82,6 +83,13 @@ fn trim_file(source: Path, features: [Text], out: Path) {
   }
 
   claim if succeeds { io.save(out, _, _) returned _ }
+
+  // Only an unfair cut is refused, and then nothing is written.
+  claim if fails Failure.refused(_) {
+    io.save never called and any io.read(path, _) returned contents {
+      identical(path, source) and not cut.is_fair(demo.decode(contents).tour, features)
+    }
+  }
 
   original = read_apart_from(source, out)
   whole = decode(original, source)

@@ -23,6 +23,7 @@ pub spec fn Trimmed.is_faithful(self, whole: Demo, features: [Text]) -> Bool {
 }
 
 pub fn without(whole: Demo, features: [Text]) -> Trimmed {
+  claim succeeds == cut.is_fair(whole.tour, features)
   claim if succeeds { result.is_faithful(whole, features) }
   claim if succeeds and whole.tour.has_distinct_names() { result.demo.tour.has_distinct_names() }
 
