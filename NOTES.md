@@ -20,9 +20,11 @@
 2. Every surviving screen draws exactly the same pixels as before.
 3. Pixels that appeared only on removed screens are absent from the file.
 4. No button leads to a removed screen, and a button between two survivors still works.
-5. A cut that strands a required screen is refused, and nothing is written.
+5. A cut that strands a required screen is refused, and nothing is written. No cut is refused
+   except for a reason that README.md gives.
 6. The report names every dead end in the tour.
 7. My original demo is never overwritten.
+8. A cut never lets a viewer get to a screen that they couldn't get to before.
 
 ## Other rules
 - A required screen that couldn't be reached even before the cut gets the cut refused too.

@@ -74,6 +74,22 @@ pub spec fn Cut.strands_nothing(self, whole: Tour) -> Bool {
   }
 }
 
+// Whether every click from one survivor to another still works.
+pub spec fn Cut.breaks_no_click(self, whole: Tour) -> Bool {
+  every from, was_from in @kept {
+    every to, was_to in @kept {
+      if whole.leads(was_from, was_to) { @tour.leads(from, to) }
+    }
+  }
+}
+
+// Whether a viewer can only get to screens that they could get to before.
+pub spec fn Cut.reveals_nothing(self, whole: Tour) -> Bool {
+  every now, was in @kept {
+    if @tour.can_reach(now) { whole.can_reach(was) }
+  }
+}
+
 pub spec fn are_known(features: [Text], whole: Tour) -> Bool {
   every feature in features {
     any screen in whole.screens {
@@ -93,6 +109,9 @@ pub fn apply(whole: Tour, features: [Text]) -> Cut {
   claim succeeds == is_fair(whole, features)
   claim if succeeds { result.is_exact(whole, features) }
   claim if succeeds { result.strands_nothing(whole) }
+  claim if succeeds {
+    result.breaks_no_click(whole) and result.reveals_nothing(whole)
+  }
 
   // A misspelled name would otherwise leave the feature in the client's demo.
   unknown =
@@ -124,6 +143,7 @@ pub fn apply(whole: Tour, features: [Text]) -> Cut {
   if not stranded.is_empty() { fail Refusal.strands_required(made.tour.names(stranded)) }
 
   prove made.strands_nothing(whole)
+  proof exact_cut_is_harmless(made, whole, features)
   made
 }
 

@@ -12,6 +12,11 @@ test "a screen that nothing leads to any more survives" {
   expect left_of(["a @x", "x #x @b", "b <x"], ["x"]) == outline(["a @", "b <"])
 }
 
+test "a cut opens no way to a screen that only a covered button led to" {
+  expect left_of(["a >x", "x #x >draft^ @a", "draft"], ["x"]) == outline(["a >", "draft"])
+  expect left_of(["a @draft^ @x", "x #x", "draft"], ["x"]).unreachable() == [1]
+}
+
 test "a feature that no screen has is refused" {
   expect left_of(["a", "b #billing"], ["billing", "biling", "Billing"]) fails :unknown_features([
     "biling", "Billing",

@@ -88,9 +88,12 @@ pub spec fn Tour.leads_by(self, role: Role, from: Int, to: Int) -> Bool {
   }
 }
 
+// A number of clicks that, unlike an Int, has no limit.
+pub spec data Clicks { count: Int }
+
 // Whether a viewer can get from the start to the screen.
 pub spec fn Tour.can_reach(self, screen: Int) -> Bool {
-  any clicks: Size { @reaches_within(screen, clicks) }
+  any clicks: Clicks { @reaches_within(screen, clicks.count) }
 }
 
 pub spec fn Tour.reaches_within(self, screen: Int, clicks: Int) -> Bool {
@@ -104,7 +107,7 @@ pub spec fn Tour.reaches_within(self, screen: Int, clicks: Int) -> Bool {
 
 // Whether a viewer can get from the screen to an ending.
 pub spec fn Tour.can_finish(self, screen: Int) -> Bool {
-  any clicks: Size { @finishes_within(screen, clicks) }
+  any clicks: Clicks { @finishes_within(screen, clicks.count) }
 }
 
 pub spec fn Tour.finishes_within(self, screen: Int, clicks: Int) -> Bool {

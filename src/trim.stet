@@ -11,6 +11,8 @@ pub spec fn Trimmed.is_faithful(self, whole: Demo, features: [Text]) -> Bool {
   left = cut.Cut { tour: @demo.tour, kept: @kept }
   left.is_exact(whole.tour, features)
     and left.strands_nothing(whole.tour)
+    and left.breaks_no_click(whole.tour)
+    and left.reveals_nothing(whole.tour)
     and @demo.film.dimensions == whole.film.dimensions
     and @demo.film.hides_nothing()
     and every now, was in @kept {

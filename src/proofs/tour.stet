@@ -18,19 +18,20 @@ spec fn has_every_target(tour: Tour, found: [Size]) -> Bool {
 }
 
 proof fn search_from_start_is_exact(tour: Tour, found: [Size]) {
-  require found.size <= 1 << 56, spreads_from_start(tour, found), has_every_target(tour, found)
+  require spreads_from_start(tour, found), has_every_target(tour, found)
   claim every screen in 0..tour.screens.size { found.has(screen) == tour.can_reach(screen) }
 
-  prove every at, screen in found { tour.reaches_within(screen, found.size) } by {
+  enough = Clicks { count: found.size }
+  prove every at, screen in found { tour.reaches_within(screen, enough.count) } by {
     found_is_reached(tour, found, at, found.size)
   }
 
   prove every screen in 0..tour.screens.size {
-    every clicks: Size {
-      if tour.reaches_within(screen, clicks) { found.has(screen) }
+    every clicks: Clicks {
+      if tour.reaches_within(screen, clicks.count) { found.has(screen) }
     }
   } by {
-    reached_is_found(tour, found, screen, clicks)
+    reached_is_found(tour, found, screen, clicks.count)
   }
 }
 
@@ -73,19 +74,20 @@ spec fn has_every_source(tour: Tour, found: [Size]) -> Bool {
 }
 
 proof fn search_from_endings_is_exact(tour: Tour, found: [Size]) {
-  require found.size <= 1 << 56, spreads_from_endings(tour, found), has_every_source(tour, found)
+  require spreads_from_endings(tour, found), has_every_source(tour, found)
   claim every screen in 0..tour.screens.size { found.has(screen) == tour.can_finish(screen) }
 
-  prove every at, screen in found { tour.finishes_within(screen, found.size) } by {
+  enough = Clicks { count: found.size }
+  prove every at, screen in found { tour.finishes_within(screen, enough.count) } by {
     found_finishes(tour, found, at, found.size)
   }
 
   prove every screen in 0..tour.screens.size {
-    every clicks: Size {
-      if tour.finishes_within(screen, clicks) { found.has(screen) }
+    every clicks: Clicks {
+      if tour.finishes_within(screen, clicks.count) { found.has(screen) }
     }
   } by {
-    finishing_is_found(tour, found, screen, clicks)
+    finishing_is_found(tour, found, screen, clicks.count)
   }
 }
 
@@ -110,5 +112,18 @@ proof fn finishing_is_found(tour: Tour, found: [Size], screen: Size, clicks: Int
     } by {
       finishing_is_found(tour, found, to, clicks - 1)
     }
+  }
+}
+
+pub proof fn click_extends_reach(tour: Tour, from: Int, to: Int) {
+  require tour.can_reach(from), tour.leads(from, to)
+  claim tour.can_reach(to)
+
+  prove every clicks: Clicks {
+    if tour.reaches_within(from, clicks.count) { tour.can_reach(to) }
+  } by {
+    one_more = Clicks { count: max(clicks.count, 0) + 1 }
+    prove tour.reaches_within(from, one_more.count - 1)
+    prove tour.reaches_within(to, one_more.count)
   }
 }
