@@ -70,6 +70,20 @@ fn run(command: Command) {
   }
 }
 
+// Whether what's been printed ends with this demo's dead ends and unreachable screens.
+spec fn has_warned_of(checked: Demo) -> Bool {
+  io.printed() is some(printed) and any report.warnings(_) returned text {
+    printed.ends_with(text)
+      and utf8_chars(text) == report.as_printed(report.due_warnings(checked.tour))
+  }
+}
+
+spec fn has_warned_of_saved_demo() -> Bool {
+  any demo.encode(written) returned file {
+    has_warned_of(written) and last io.save(_, saved, _) returned _ and saved == file
+  }
+}
+
 fn trim_file(source: Path, features: [Text], out: Path) {
   // All that's saved is a faithful trim of the demo that was read.
   claim before io.save(_, saved, _) {
@@ -83,6 +97,8 @@ fn trim_file(source: Path, features: [Text], out: Path) {
   }
 
   claim if succeeds { io.save(out, _, _) returned _ }
+
+  claim if succeeds { has_warned_of_saved_demo() }
 
   // Only an unfair cut is refused, and then nothing is written.
   claim if fails Failure.refused(_) {
@@ -104,6 +120,12 @@ fn trim_file(source: Path, features: [Text], out: Path) {
 }
 
 fn show(source: Path) {
+  claim if succeeds {
+    any io.read(path, _) returned contents {
+      identical(path, source) and has_warned_of(demo.decode(contents))
+    }
+  }
+
   file = read(source)
   shown = decode(file, source)
   print(report.summary(shown, file.size) + report.contents(shown) + report.warnings(shown.tour))
@@ -117,6 +139,8 @@ fn draw(source: Path, name: Str, out: Path) {
 }
 
 fn pack(folder: Path, out: Path) {
+  claim if succeeds { has_warned_of_saved_demo() }
+
   source = read_apart_from("{folder}/tour.json", out)
   packed = recording.pack(
     source,

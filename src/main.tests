@@ -164,6 +164,25 @@ test "trim reports what it removed, rebuilt, redirected and disabled, and the de
   })
 }
 
+test "trim warns of the demo that it wrote, and show says the same of it" with scenarios {
+  warned = """
+    Dead ends (2):
+      home: no way to an ending
+      help: no way out
+    Screens that can't be reached (1):
+      done
+
+    """
+  with_demo(() => {
+    write_file("crm/tour.json", tour_json.replace(`"required": true, `, ""))
+    expect run_command("pack crm -o whole.demo").exit_code == 0
+    for command in ["trim whole.demo -c billing -c plans -o client.demo", "show client.demo"] {
+      result = run_command(command)
+      expect result.exit_code == 0 and result.stdout.ends_with("\n" + warned)
+    }
+  })
+}
+
 test "a survivor draws as it did, and the file has no trace of the removed screen" with scenarios {
   with_demo(() => {
     expect run_command("trim whole.demo --cut billing --out client.demo").exit_code == 0

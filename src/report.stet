@@ -12,7 +12,7 @@ pub fn summary(shown: Demo, file_size: Size) -> Text {
 }
 
 pub fn contents(shown: Demo) -> Text {
-  var report = ""
+  var report = List<Text>()
   for index, screen in shown.tour.screens {
     storage = storage_of(shown.film.frames[index], shown.tour)
     is_clickable = screen.clickable()
@@ -22,10 +22,10 @@ pub fn contents(shown: Demo) -> Text {
       "{label_of(button)}{mark} -> {target_of(button, shown.tour)}"
     })
 
-    report.add(section("{screen.name}{marks_of(screen)}, stored {storage}", buttons))
+    report.append(section("{screen.name}{marks_of(screen)}, stored {storage}", buttons))
   }
 
-  report
+  lines(report)
 }
 
 pub fn refusal(reason: Refusal) -> Text {
@@ -69,22 +69,70 @@ pub fn edits(whole: Demo, trimmed: Trimmed) -> Text {
   }
 
   removed = before.names(before.indexes_where(index => not survivors.has(index)))
-  listing("Removed screens", removed)
-    + listing("Rebuilt screens, which may still show parts of removed ones", rebuilt)
-    + listing("Redirected buttons", redirected)
-    + listing("Disabled buttons", disabled)
+  lines(
+    listing("Removed screens", removed)
+      + listing("Rebuilt screens, which may still show parts of removed ones", rebuilt)
+      + listing("Redirected buttons", redirected)
+      + listing("Disabled buttons", disabled)
+  )
+}
+
+// The lines that a report has to end with, for this tour.
+pub spec fn due_warnings(checked: Tour) -> [[u8]] {
+  screens = range_list(0, checked.screens.size)
+  dead_ends = screens.filter(screen => checked.can_reach(screen) and not checked.can_finish(screen))
+  unreachable = screens.filter(screen => not checked.can_reach(screen))
+  (if dead_ends.is_empty() {
+    ["No dead ends."]
+  } else {
+    listed("Dead ends", dead_ends.map(screen => due_dead_end(checked, screen)))
+  }) + listed("Screens that can't be reached", unreachable.map(screen => name_at(checked, screen)))
+}
+
+pub spec fn due_dead_end(checked: Tour, screen: Int) -> [u8] {
+  has_way_out = any other: Size { other != screen and checked.leads(screen, other) }
+  name_at(checked, screen) + if has_way_out { ": no way to an ending" } else { ": no way out" }
+}
+
+pub spec fn name_at(checked: Tour, index: Int) -> [u8] {
+  screen = checked.screens.get(index) else return ""
+  screen.name
+}
+
+pub spec fn listed(title: [u8], items: [[u8]]) -> [[u8]] {
+  if items.is_empty() { return [] }
+  [title + " (" + decimal_with_commas(items.size) + "):"] + items.map(item => "  " + item)
+}
+
+// The characters of some lines, with U+FFFD for each one that could control the terminal.
+pub spec fn as_printed(texts: [[u8]]) -> [Int] {
+  texts.flat_map(text => utf8_chars(text).map(code => harmless(code)) + ['\n'])
+}
+
+pub spec fn harmless(code: Int) -> Int {
+  if u32.of(code) is some(number) and Char.of(number) is some(char) and char.is_unsafe_to_print() {
+    0xfffd
+  } else {
+    code
+  }
 }
 
 // The dead ends, and the screens that a viewer can't get to.
 pub fn warnings(checked: Tour) -> Text {
-  dead_ends = checked.dead_ends().map(index => {
-    screen = checked.screens[index]
-    has_way_out = checked.targets(index).any(target => target != index)
-    "{screen.name}: {if has_way_out { "no way to an ending" } else { "no way out" }}"
-  })
+  claim utf8_chars(result) == as_printed(due_warnings(checked))
 
-  (if dead_ends.is_empty() { "No dead ends.\n" } else { listing("Dead ends", dead_ends) })
-    + listing("Screens that can't be reached", checked.names(checked.unreachable()))
+  dead_ends = checked.dead_ends().map(index => dead_end(checked, index))
+  lines(
+    (if dead_ends.is_empty() { ["No dead ends."] } else { listing("Dead ends", dead_ends) })
+      + listing("Screens that can't be reached", checked.names(checked.unreachable()))
+  )
+}
+
+fn dead_end(checked: Tour, index: Size) -> Text {
+  claim result == due_dead_end(checked, index)
+
+  has_way_out = checked.targets(index).any(target => target != index)
+  "{checked.screens[index].name}: {if has_way_out { "no way to an ending" } else { "no way out" }}"
 }
 
 fn marks_of(screen: Screen) -> Text {
@@ -105,15 +153,43 @@ fn target_of(button: Button, names: Tour) -> Text {
   names.screens[button.target else return "(disabled)"].name
 }
 
-fn listing(title: Str, items: [Text]) -> Text {
-  if items.is_empty() { "" } else { section("{title} ({items.size.with_commas()}):", items) }
+fn listing(title: Str, items: [Text]) -> List<Text> {
+  claim result == listed(title, items)
+
+  if items.is_empty() { [] } else { section("{title} ({items.size.with_commas()}):", items) }
 }
 
-fn section(heading: Str, items: [Text]) -> Text {
-  lines([heading]) + lines(items.map(item => "  {item}"))
-}
+fn section(heading: Text, items: [Text]) -> List<Text> { [heading] + items.map(item => "  {item}") }
 
 // Names and labels come from a file, so they mustn't be able to control the terminal.
 fn lines(texts: [Text]) -> Text {
-  texts.map(text => printf.replace_control_chars(text) + "\n").join("")
+  claim utf8_chars(result) == as_printed(texts)
+
+  var joined = ""
+  for at, text in texts {
+    invariant utf8_chars(joined) == as_printed(texts[..at])
+
+    safe = printable(text)
+    proof utf8_chars_join(safe, "\n")
+    proof utf8_chars_join(joined, safe + "\n")
+    joined.add(safe + "\n")
+  }
+
+  joined
+}
+
+fn printable(text: Str) -> Text {
+  claim utf8_chars(result) == utf8_chars(text).map(code => harmless(code))
+
+  safe = printf.replace_control_chars(text)
+  proof codes_are_chars(text)
+  proof codes_are_chars(safe)
+  safe
+}
+
+proof fn codes_are_chars(text: Str) {
+  claim utf8_chars(text) == text.chars.remaining().map(char => Int(char))
+  decreases text.size
+
+  if text.decode_char(0) is some((_, size)) { codes_are_chars(text[size..]) }
 }

@@ -129,6 +129,9 @@ pub fn Tour.dead_ends(self) -> List<Size> {
     result.has(screen) == (@can_reach(screen) and not @can_finish(screen))
   }
 
+  claim result
+    == range_list(0, @screens.size).filter(screen => @can_reach(screen) and not @can_finish(screen))
+
   (reachable, finishing) = (@reachable(), @finishing())
   @indexes_where(screen => reachable.has(screen) and not finishing.has(screen))
 }
@@ -137,6 +140,7 @@ pub fn Tour.dead_ends(self) -> List<Size> {
 pub fn Tour.unreachable(self) -> List<Size> {
   claim every screen in result { screen < @screens.size }
   claim every screen in 0..@screens.size { result.has(screen) == (not @can_reach(screen)) }
+  claim result == range_list(0, @screens.size).filter(screen => not @can_reach(screen))
 
   reachable = @reachable()
   @indexes_where(screen => not reachable.has(screen))
@@ -152,6 +156,7 @@ pub spec fn Tour.is_selection(self, indexes: [Size]) -> Bool {
 pub fn Tour.indexes_where(self, passes: fn(Size) -> Bool) -> List<Size> {
   claim every screen in result { screen < @screens.size }
   claim every screen in 0..@screens.size { result.has(screen) == passes(screen) }
+  claim result == range_list(0, @screens.size).filter(screen => passes(screen))
   claim every i in 0..result.size {
     every j in 0..i { result[j] < result[i] }
   }
