@@ -6,6 +6,7 @@
 import bytes { Bytes }
 import crc
 import ./film { Film }
+import ./picture { Picture }
 import ./tour { Tour }
 
 const signature = "CLKDEMO\u{1}"
@@ -18,6 +19,13 @@ pub data Demo { tour: Tour, film: Film }
   }
 
 Demo is Bytes { is_saved = true }
+
+// Whether a screen has this name, and every one that does looks like the picture.
+pub spec fn Demo.draws(self, name: Str, drawn: Picture) -> Bool {
+  (any screen in @tour.screens { screen.name == name }) and every index, screen in @tour.screens {
+    if screen.name == name { @film.draws(index, drawn) }
+  }
+}
 
 pub table Unreadable | message: Str {
   not_a_demo         | "it isn't a demo of a version that this program reads"

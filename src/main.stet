@@ -132,6 +132,17 @@ fn show(source: Path) {
 }
 
 fn draw(source: Path, name: Str, out: Path) {
+  // All that's saved is the picture of the one screen that has this name.
+  claim before io.save(_, saved, _) {
+    any io.read(path, _) returned contents {
+      any ppm.encode(drawn) returned file {
+        identical(path, source) and demo.decode(contents).draws(name, drawn) and saved == file
+      }
+    }
+  }
+
+  claim if succeeds { io.save(out, _, _) returned _ }
+
   shown = decode(read_apart_from(source, out), source)
   index = shown.tour.screens.find_where(screen => screen.name == name)
     else fail Failure.bad_input("no screen is named \"{name}\"")

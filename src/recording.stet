@@ -29,9 +29,36 @@ data RecordedButton {
 
 pub data Mistake { message: Text }
 
+// Whether the tour has the recorded screens and buttons, in order. A cut goes by their features.
+spec fn Recording.describes(self, packed: Tour) -> Bool {
+  packed.screens.size == @screens.size
+    and every index, recorded in @screens { recorded.describes(packed.screens[index], @screens) }
+}
+
+spec fn RecordedScreen.describes(self, screen: Screen, screens: [RecordedScreen]) -> Bool {
+  screen.name == @name
+    and screen.features == @features
+    and screen.is_required == @required
+    and screen.is_ending == @ending
+    and screen.buttons.size == @buttons.size
+    and every at, button in @buttons { button.describes(screen.buttons[at], screens) }
+}
+
+spec fn RecordedButton.describes(self, button: Button, screens: [RecordedScreen]) -> Bool {
+  area = button.area
+  button.label == @label
+    and button.role == @role
+    and (area.left, area.top, area.width(), area.height()) == (@x, @y, @width, @height)
+    and match button.target {
+      none => @to is none
+      some(target) => target < screens.size and @to == screens[target].name
+    }
+}
+
 // `load` is given each picture's name, as it's written in the recording.
 pub fn pack<E>(source: [u8], load: fn(Str) -> Picture fails E) -> Demo {
   claim if succeeds { result.tour.has_distinct_names() }
+  claim if succeeds { json.decode_strict<Recording>(source).describes(result.tour) }
 
   // It's read strictly, since a screen whose "features" was misspelled would survive their cut.
   recording = json.decode_strict<Recording>(source) catch e { fail Mistake { message: "{e}" } }
@@ -57,8 +84,13 @@ pub fn pack<E>(source: [u8], load: fn(Str) -> Picture fails E) -> Demo {
   Demo { tour: Tour { screens }, film: Film.of(dimensions, pictures) }
 }
 
+spec fn are_positions(positions: Map<Text, Size>, screens: [RecordedScreen]) -> Bool {
+  every name, index in positions { index < screens.size and screens[index].name == name }
+}
+
 fn positions_by_name(screens: [RecordedScreen]) -> Map<Text, Size> {
   claim succeeds == screens.all_distinct(screen => screen.name)
+  claim if succeeds { are_positions(result, screens) }
 
   var positions = Map<Text, Size>()
   for index, screen in screens {
@@ -79,6 +111,12 @@ fn RecordedScreen.resolve(
   positions: Map<Text, Size>,
   dimensions: Dimensions,
 ) -> Button {
+  claim if succeeds {
+    every screens: List<RecordedScreen> {
+      if are_positions(positions, screens) { button.describes(result, screens) }
+    }
+  }
+
   (right, bottom) = (button.x + button.width, button.y + button.height)
   if right > dimensions.width or bottom > dimensions.height {
     fail @mistake("the button \"{button.label}\" goes past the edge")
