@@ -84,6 +84,15 @@ test "a name can't control the terminal" with scenarios {
   })
 }
 
+test "a name in an error can't control the terminal either" with scenarios {
+  with_demo(() => {
+    write_file("crm/tour.json", tour_json.replace("done", `done\u001b[2J\n`))
+    expect run_command("pack crm -o odd.demo").exit_code == 0
+    expect run_command("trim odd.demo -c plans -o x").stderr
+      .ends_with(`screens: done\x1b[2J\x0a` + "\n")
+  })
+}
+
 test "draw writes the picture that was recorded" with scenarios {
   with_demo(() => {
     expect run_command("draw whole.demo plans --out plans.ppm") == CommandResult {}
@@ -190,6 +199,18 @@ test "a survivor draws as it did, and the file has no trace of the removed scree
     expect read_file("plans.ppm") == plans
     secret: Str = each("$$$", "billing")
     expect bytes_of("whole.demo").contains(secret) and not bytes_of("client.demo").contains(secret)
+  })
+}
+
+test "the client's demo is the same whatever a removed screen showed or was named" with scenarios {
+  other: Text = each(home, plans, "P6\n66 1\n255\n" + "xyz$$$".repeat(33))
+  with_demo(() => {
+    expect run_command("trim whole.demo -c billing -o first.demo").exit_code == 0
+    write_file("crm/payroll.ppm", other)
+    write_file("crm/tour.json", tour_json.replace("billing", "payroll"))
+    expect run_command("pack crm -o whole.demo").exit_code == 0
+    expect run_command("trim whole.demo -c payroll -o second.demo").exit_code == 0
+    expect bytes_of("first.demo") == bytes_of("second.demo")
   })
 }
 

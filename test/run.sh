@@ -25,6 +25,18 @@ expect_exit 0 "$PROGRAM" pack tour --out whole.demo
 expect_exit 0 "$PROGRAM" draw whole.demo a --out a.ppm
 cmp a.ppm tour/a.ppm
 
+# A link is another name for the original, whichever of the two is the output.
+cp whole.demo original
+ln -s whole.demo symbolic
+ln whole.demo hard
+for link in symbolic hard; do
+  expect_exit 2 "$PROGRAM" trim whole.demo --cut x --out "$link"
+  expect_text err 'would overwrite'
+  expect_exit 2 "$PROGRAM" trim "$link" --cut x --out whole.demo
+  expect_text err 'would overwrite'
+done
+cmp whole.demo original
+
 expect_exit 2 "$PROGRAM" show missing
 expect_text err 'no such file or folder'
 
