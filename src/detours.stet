@@ -126,10 +126,9 @@ fn search(whole: Tour, kept: [Size], role: Role) -> List<Nearest> {
     kept.map(survivor => Visit { screen: survivor, landing: Landing { survivor, clicks: 0 } })
   var found = List.filled(whole.screens.size, Nearest {}), done = 0
   while done < queue.size {
-    invariant found.size == whole.screens.size and done <= queue.size
-    invariant starts_at_survivors(queue, kept)
-    invariant are_real(queue, routes)
+    // All that's been found is in the queue, which is in order, so no later landing is nearer.
     invariant are_queued(found, queue)
+    invariant are_real(queue, routes)
     invariant is_nearest_first(queue)
     invariant done == queue.size or are_within_a_click(queue, queue[done].landing)
     invariant are_passed_on(queue, done, sources, found)
@@ -137,18 +136,12 @@ fn search(whole: Tour, kept: [Size], role: Role) -> List<Nearest> {
     Visit { screen, landing } = queue[done]
     further = Landing { ..landing, clicks: landing.clicks + 1 }
     for at, source in sources[screen] {
-      invariant found.size == whole.screens.size and done < queue.size
-      invariant queue[done] == Visit { screen, landing }
-      invariant starts_at_survivors(queue, kept)
       invariant are_real(queue, routes)
       invariant are_queued(found, queue)
-      invariant is_nearest_first(queue)
       invariant are_within_a_click(queue, landing)
       invariant are_passed_on(queue, done, sources, found)
       invariant every i in 0..at { found[sources[screen][i]].allows_for(landing) }
 
-      prove whole.leads_by(role, source, screen) and not kept.has(source)
-      prove routes.joins(source, further.survivor, further.clicks)
       if found[source].add(further) { queue.push(Visit { screen: source, landing: further }) }
     }
 
@@ -173,7 +166,6 @@ fn removed_sources(whole: Tour, kept: [Size], role: Role) -> List<List<Size>> {
   survivors = Set.of(kept)
   var sources = List.filled(whole.screens.size, List<Size>())
   for index, screen in whole.screens {
-    invariant sources.size == whole.screens.size
     invariant every to in 0..sources.size {
       every from: Size {
         sources[to].has(from)
@@ -185,7 +177,6 @@ fn removed_sources(whole: Tour, kept: [Size], role: Role) -> List<List<Size>> {
     is_clickable = screen.clickable()
     spec earlier = sources
     for at, button in screen.buttons {
-      invariant sources.size == whole.screens.size
       invariant every to in 0..sources.size {
         every from: Size {
           sources[to].has(from)

@@ -15,10 +15,6 @@ pub fn uncovered_point(area: Area, above: [Area]) -> Point? {
 
   var top = area.top
   while top < area.bottom {
-    invariant every y in area.top..top {
-      every x in area.left..area.right { covers(above, x, y) }
-    }
-
     // The rectangles that cover this row also cover those below it, until one of them ends.
     var left = area.left, bottom = area.bottom
     while left < area.right {

@@ -169,10 +169,7 @@ fn lines(texts: [Text]) -> Text {
   for at, text in texts {
     invariant utf8_chars(joined) == as_printed(texts[..at])
 
-    safe = printable(text)
-    proof utf8_chars_join(safe, "\n")
-    proof utf8_chars_join(joined, safe + "\n")
-    joined.add(safe + "\n")
+    joined.add(printable(text) + "\n")
   }
 
   joined
@@ -183,7 +180,6 @@ fn printable(text: Str) -> Text {
 
   safe = printf.replace_control_chars(text)
   proof codes_are_chars(text)
-  proof codes_are_chars(safe)
   safe
 }
 

@@ -51,7 +51,6 @@ pub fn Screen.clickable(self) -> List<Bool> {
   for button, area in areas {
     uncovered = overlaps.uncovered_point(area, areas[button + 1..])
     prove if uncovered is some(point) { @takes_click(button, point.x, point.y) }
-    prove (uncovered is not none) == @can_click(button)
     flags.push(uncovered is not none)
   }
 

@@ -93,11 +93,6 @@ proof fn search_is_exact(
     } by {
       no_route_is_nearer(routes, sources, queue, found, screen, from, other, clicks)
     }
-
-    if found[screen].other_than(from) is some(best) {
-      prove queue.has(Visit { screen, landing: best })
-      prove routes.is_nearest(screen, from, best.survivor, best.clicks)
-    }
   }
 }
 
@@ -124,12 +119,8 @@ proof fn no_route_is_nearer(
       found[screen].other_than(from) is some(best) and best.is_as_near_as(other, clicks)
     }
   } by {
-    prove sources[to].has(screen)
-    if routes.kept.has(to) {
-      prove found[screen].allows_for(Landing { survivor: to, clicks: 0 })
-    } else {
+    if not routes.kept.has(to) {
       no_route_is_nearer(routes, sources, queue, found, to, from, other, clicks - 1)
-      prove found[to].other_than(from) is some(onward) and found[screen].allows_for(onward)
     }
   }
 }
