@@ -20,7 +20,9 @@ expect_text() {
 
 mkdir tour
 printf 'P6\n1 1\n255\nabc' > tour/a.ppm
-echo '{"screens": [{"name": "a", "picture": "a.ppm", "ending": true}]}' > tour/tour.json
+echo '{"screens": [
+  {"name": "a", "picture": "a.ppm", "ending": true},
+  {"name": "secret", "picture": "a.ppm", "features": ["x"]}]}' > tour/tour.json
 expect_exit 0 "$PROGRAM" pack tour --out whole.demo
 expect_exit 0 "$PROGRAM" draw whole.demo a --out a.ppm
 cmp a.ppm tour/a.ppm
@@ -36,6 +38,21 @@ for link in symbolic hard; do
   expect_text err 'would overwrite'
 done
 cmp whole.demo original
+
+# The report names the removed screens, so a demo is never written to the same place.
+for stdout in /dev/stdout /dev/fd/1 out; do
+  for command in 'trim whole.demo --cut x' 'pack tour'; do
+    expect_exit 2 "$PROGRAM" $command --out "$stdout"
+    expect_text err 'where the report is printed'
+    cmp out /dev/null
+  done
+done
+"$PROGRAM" trim whole.demo --cut x --out /dev/stdout 2> err | cmp - /dev/null
+expect_text err 'where the report is printed'
+
+# Both may be thrown away, to see if a cut is allowed. And draw prints no report.
+"$PROGRAM" trim whole.demo --cut x --out /dev/null > /dev/null
+"$PROGRAM" draw whole.demo a --out /dev/stdout | cmp - tour/a.ppm
 
 expect_exit 2 "$PROGRAM" show missing
 expect_text err 'no such file or folder'
