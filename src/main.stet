@@ -15,7 +15,21 @@ claim before io.save(out, _, _) {
   every io.read(source, _) returned _ { io.is_same_file(source, out) returned false }
 }
 
+// A report never goes into a file that was saved, unless both are thrown away.
+claim before io.with_stdout(_) {
+  every io.save(out, _, _) returned _ {
+    io.is_same_file(out, standard_output) returned false
+      or io.is_same_file(out, null_device) returned true
+  }
+}
+
+claim before io.save(_, _, _) { io.with_stdout never called }
+
 claim never uses files except [files.read, io.save]
+claim never uses Stdout except [cli.read, cli.report, io.with_stdout]
+
+const standard_output: Path = "/dev/stdout"
+const null_device: Path = "/dev/null"
 
 // Cuts features out of a recorded click-through demo.
 data Options { command: Command }
