@@ -25,6 +25,7 @@
 6. The report names every dead end in the tour.
 7. My original demo is never overwritten.
 8. A cut never lets a viewer get to a screen that they couldn't get to before.
+9. The report, which names the removed screens, never ends up in the client's demo.
 
 ## Other rules
 - A required screen that couldn't be reached even before the cut gets the cut refused too.
@@ -36,6 +37,7 @@
 - Dead ends are reported whether or not the cut caused them. In a tour with no ending, every screen
   that can be reached is one.
 - `--out` replaces a file that's already there, unless it's one of the command's inputs.
+- `trim` and `pack` refuse an `--out` that's also their standard output, unless both are /dev/null.
 - `pack` refuses a name in tour.json that it doesn't know, two screens with one name, a button past
   a screen's edge, and a picture outside the folder.
 - `trim`, `show` and `draw` refuse a demo in which two screens have one name.

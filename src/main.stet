@@ -121,6 +121,7 @@ fn trim_file(source: Path, features: [Text], out: Path) {
     }
   }
 
+  check_apart_from_report(out)
   original = read_apart_from(source, out)
   whole = decode(original, source)
   trimmed = trim.without(whole, features) catch e { fail Failure.refused(report.refusal(e)) }
@@ -166,6 +167,7 @@ fn draw(source: Path, name: Str, out: Path) {
 fn pack(folder: Path, out: Path) {
   claim if succeeds { has_warned_of_saved_demo() }
 
+  check_apart_from_report(out)
   source = read_apart_from("{folder}/tour.json", out)
   packed = recording.pack(
     source,
@@ -193,12 +195,22 @@ fn decode(file: [u8], source: Path) -> Demo {
 // Reads an input, unless saving `out` would replace it.
 fn read_apart_from(source: Path, out: Path) -> List<u8> {
   file = read(source)
-  is_output = io.is_same_file(source, out) catch e { fail Failure.write_failed(e.unquoted()) }
-  if is_output {
+  if is_same_file(source, out) {
     fail Failure.bad_input("--out would overwrite {source.text()}")
   }
 
   file
+}
+
+// A report would damage the demo, and would tell the client what was removed.
+fn check_apart_from_report(out: Path) {
+  if is_same_file(out, standard_output) and not is_same_file(out, null_device) {
+    fail Failure.bad_input("--out can't be standard output, where the report is printed")
+  }
+}
+
+fn is_same_file(first: Path, second: Path) -> Bool {
+  io.is_same_file(first, second) catch e { fail Failure.write_failed(e.unquoted()) }
 }
 
 fn read(source: Path) -> List<u8> {
