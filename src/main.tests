@@ -115,6 +115,17 @@ test "pack names the file that's wrong, and writes nothing" with scenarios {
   })
 }
 
+test "a picture in the folder is the same picture however its path is spelled" with scenarios {
+  spelled: Str = each("./plans.ppm", ".//plans.ppm", "././plans.ppm")
+  with_demo(() => {
+    write_file("crm/tour.json", tour_json.replace("plans.ppm", spelled))
+    expect run_command("pack crm -o again.demo").stderr == ""
+    expect bytes_of("again.demo") == bytes_of("whole.demo")
+    expect run_command("pack crm -o crm/plans.ppm")
+      == failed(2, "--out would overwrite crm/plans.ppm")
+  })
+}
+
 test "a file that can't be read or written is reported" with scenarios {
   with_demo(() => {
     expect run_command("show x") == failed(2, "x: no such file or folder")
