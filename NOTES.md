@@ -39,6 +39,6 @@
 - `--out` replaces a file that's already there, unless it's one of the command's inputs.
 - `trim` and `pack` refuse an `--out` that's also their standard output, unless both are /dev/null.
 - `pack` refuses a name in tour.json that it doesn't know, two screens with one name, a button past
-  a screen's edge, and a picture outside the folder.
+  a screen's edge, and a picture that's outside the folder or has `..` in its path.
 - `trim`, `show` and `draw` refuse a demo in which two screens have one name.
 - A picture's sides are from 1 to 65,535 pixels.

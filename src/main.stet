@@ -182,8 +182,7 @@ fn pack(folder: Path, out: Path) {
 }
 
 fn load_picture(folder: Path, name: Str, out: Path) -> Picture {
-  path =
-    folder.inside(name) else fail Failure.bad_input("{name}: it isn't a path inside the folder")
+  path = folder.resolve_inside(name) catch e { fail Failure.bad_input("{name}: {e}") }
   file = read_apart_from(path, out)
   ppm.decode(file) catch e { fail Failure.bad_input("{name}: {e.message}") }
 }

@@ -107,8 +107,7 @@ test "pack names the file that's wrong, and writes nothing" with scenarios {
     expect run_command("pack crm -o x")
       == failed(2, "plans.ppm: it isn't a binary PPM picture (P6)")
     write_file("crm/tour.json", tour_json.replace("home.ppm", "../whole.demo"))
-    expect run_command("pack crm -o x")
-      == failed(2, "../whole.demo: it isn't a path inside the folder")
+    expect run_command("pack crm -o x") == failed(2, "../whole.demo: it has .. as one of its parts")
     write_file("crm/tour.json", `{"screens": []}`)
     expect run_command("pack crm -o x") == failed(2, "tour.json: there are no screens")
     expect read_file_bytes("x") is none

@@ -54,6 +54,21 @@ expect_text err 'where the report is printed'
 "$PROGRAM" trim whole.demo --cut x --out /dev/null > /dev/null
 "$PROGRAM" draw whole.demo a --out /dev/stdout | cmp - tour/a.ppm
 
+# A picture's whole path will do, but no path or link may lead out of the folder.
+pack_picture() {
+  echo '{"screens": [{"name": "a", "picture": "'"$2"'"}]}' > tour/tour.json
+  expect_exit "$1" "$PROGRAM" pack tour --out one.demo
+}
+
+ln -s .. tour/up
+pack_picture 0 "$(pwd -P)/tour/a.ppm"
+pack_picture 2 "$(pwd -P)/a.ppm"
+expect_text err "isn't inside the folder"
+for picture in ./up/a.ppm "$(pwd -P)/tour/up/a.ppm"; do
+  pack_picture 2 "$picture"
+  expect_text err 'access is denied'
+done
+
 expect_exit 2 "$PROGRAM" show missing
 expect_text err 'no such file or folder'
 
