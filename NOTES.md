@@ -1,31 +1,10 @@
 # Notes
 
 ## Open questions about the spec
-- **What about a survivor that shows part of a removed screen,** such as a dialog over the billing
-  page? It has to draw the same pixels, so those stay. The report names only the screens that were
-  stored directly over a removed one. It misses the dialog's second step, which is stored over the
-  first, and any screen that comes before the removed one. It could name every screen that shares
-  pixels with one, but a common menu bar would put them all on the list.
-- **Should a cut hide labels too?** The spec speaks only of pixels. A disabled or redirected button
-  keeps its label, so "Acme's prices" can be read in the client's file even if no screen draws it.
-  Blanking it would hide that, but a player may need it for a tooltip or a screen reader.
-- **Is a trimmed demo always smaller?** It can't be. If several screens were small changes over one
-  removed screen, they may need more bytes without it. Bases are also picked by an estimate, which
-  can miss the best. Such a demo is still written, and the report says that it isn't smaller. It
-  could be refused instead, but then that client would have no demo.
-- **When is a button redirected, and when is it disabled?** The spec doesn't say. Next and back
-  buttons skip over removed screens. A link is disabled, since a "Billing" link that opened some
-  other page would mislead the client.
-- **Should a redirect prefer a required screen?** Where a removed screen has two next buttons, it
-  goes to the nearer survivor, or the earlier of two as near. So a cut is refused if only the other
-  branch leads to a required screen. Taking that branch would allow the cut, and lose the first one.
-- **Which button takes a click where several overlap?** The spec doesn't say, and there's no player
-  here to ask. The last in the screen's list does, even if it's disabled, so a cut never uncovers a
-  button. One that later buttons wholly cover stays in the demo, but doesn't count as a way to
-  anywhere. A player with another rule could strand a screen that `trim` counts as reachable.
-- **Do demos ever come from strangers?** They're assumed not to, so nothing limits their size. A
-  forged file of 448 bytes, with 40 blank screens of 65535x65535, keeps `trim` busy for 20 seconds
-  and takes 1 GB. A limit on pixels would stop that, but the spec gives none.
+- **Should the report warn when the first screen itself shows part of a removed page?** Squares that
+  the first screen has are left out, so that a menu bar doesn't put every screen on the list. So if
+  the tour opens with a dialog over the billing page, neither it nor any other screen is listed for
+  the squares that it shows. README.md says to look at the first screen.
 
 ## Rules that must always hold
 1. Every screen of a feature that I cut is gone, and every other screen is still there.
@@ -38,8 +17,15 @@
 7. My original demo is never overwritten.
 8. A cut never lets a viewer get to a screen that they couldn't get to before.
 9. The report, which names the removed screens, never ends up in the client's demo.
+10. The report's list of screens that show parts of removed ones names exactly the survivors that
+    share a square with a removed screen, as README.md defines that.
+11. The client's file holds nothing of the label of a button that led to a removed screen.
 
 ## Other rules
+- Where a removed screen forks, a redirect takes the nearer survivor, or the earlier of two as near,
+  even if the cut is then refused because only the other branch leads to a required screen.
+- A trimmed demo that isn't smaller is still written, and the report says so.
+- Demos don't come from strangers, so nothing limits their size.
 - A required screen that couldn't be reached even before the cut gets the cut refused too.
 - A survivor that can't be reached, and isn't required, stays in the demo and is reported.
 - A disabled button keeps its place, as its screen keeps the pixels that draw it.
