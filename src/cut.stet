@@ -23,8 +23,8 @@ pub spec fn are_survivors(kept: [Size], whole: Tour, features: [Text]) -> Bool {
     and every was, screen in whole.screens { kept.has(was) == (not is_banned(screen, features)) }
 }
 
-// Whether a screen is as it was, except that a button to a removed screen is disabled or leads to a
-// survivor.
+// Whether a screen is as it was, except that a button to a removed screen has no label, and is
+// disabled or leads to a survivor.
 pub spec fn is_rerouted(now: Screen, was: Screen, kept: [Size]) -> Bool {
   now == Screen { ..was, buttons: now.buttons }
     and now.buttons.size == was.buttons.size
@@ -32,7 +32,9 @@ pub spec fn is_rerouted(now: Screen, was: Screen, kept: [Size]) -> Bool {
 }
 
 pub spec fn is_retargeted(now: Button, was: Button, kept: [Size]) -> Bool {
-  now == Button { ..was, target: now.target } and match now.target {
+  led_to_removed = was.target is some(led_to) and not kept.has(led_to)
+  label = if led_to_removed { "" } else { was.label }
+  now == Button { ..was, label, target: now.target } and match now.target {
     none => not (was.target is some(before) and kept.has(before))
     some(target) => target < kept.size
       and was.target is some(before)
@@ -175,13 +177,12 @@ fn with_only(whole: Tour, kept: [Size]) -> Tour {
 
 fn retargeted(button: Button, from: Size, positions: Map<Size, Size>, detours: Detours) -> Button {
   before = button.target else return button
-  after = if positions.has(before) {
-    some(before)
-  } else {
-    detours.around(before, from, button.role)
-  }
+  if positions.get(before) is some(target) { return Button { ..button, target } }
 
-  Button { ..button, target: if after is some(survivor) { positions.get(survivor) } else { none } }
+  // The label would tell the client what was cut.
+  after = detours.around(before, from, button.role)
+  target = if after is some(survivor) { positions.get(survivor) } else { none }
+  Button { ..button, label: "", target }
 }
 
 // Maps each survivor's old position to its new one.

@@ -5,15 +5,20 @@ fn left_of(lines: [Str], features: [Text]) -> Tour { apply(outline(lines), featu
 test "next and back skip removed screens, a link is disabled, and the rest are renumbered" {
   whole = outline(["a >x @x @c", "x #x <a >y", "y #y #ok <x >b", "b #ok <y >c", "c <b > ending"])
   expect apply(whole, ["x", "y"])
-    == Cut { tour: outline(["a >b @ @c", "b #ok <a >c", "c <b > ending"]), kept: [0, 3, 4] }
+    == Cut { tour: outline(["a >b~ @~ @c", "b #ok <a~ >c", "c <b > ending"]), kept: [0, 3, 4] }
 }
 
 test "a screen that nothing leads to any more survives" {
-  expect left_of(["a @x", "x #x @b", "b <x"], ["x"]) == outline(["a @", "b <"])
+  expect left_of(["a @x", "x #x @b", "b <x"], ["x"]) == outline(["a @~", "b <~"])
+}
+
+test "a button to a removed screen loses its label even if it's covered, and no other does" {
+  expect left_of(["a @x^ >x^ @b^ @ @a", "x #x >b", "b"], ["x"])
+    == outline(["a @~^ >b~^ @b^ @ @a", "b"])
 }
 
 test "a cut opens no way to a screen that only a covered button led to" {
-  expect left_of(["a >x", "x #x >draft^ @a", "draft"], ["x"]) == outline(["a >", "draft"])
+  expect left_of(["a >x", "x #x >draft^ @a", "draft"], ["x"]) == outline(["a >~", "draft"])
   expect left_of(["a @draft^ @x", "x #x", "draft"], ["x"]).unreachable() == [1]
 }
 
@@ -29,7 +34,7 @@ test "removing the start or a required screen is refused" {
 
 test "stranding a required screen is refused, unless a detour still leads there" {
   expect left_of(["a >x", "x #x @b", "b required"], ["x"]) fails :strands_required(["b"])
-  expect left_of(["a >x", "x #x >b", "b required"], ["x"]) == outline(["a >b", "b required"])
+  expect left_of(["a >x", "x #x >b", "b required"], ["x"]) == outline(["a >b~", "b required"])
 }
 
 test "a required screen that was stranded before the cut is refused too" {
@@ -39,7 +44,7 @@ test "a required screen that was stranded before the cut is refused too" {
 test "a detour takes one branch of a fork, so a required screen on the other is stranded" {
   expect left_of(["a >x", "x #x >b >c", "b", "c required"], ["x"]) fails :strands_required(["c"])
   expect left_of(["a >x", "x #x >b >c", "b required", "c"], ["x"])
-    == outline(["a >b", "b required", "c"])
+    == outline(["a >b~", "b required", "c"])
 }
 
 type Place = Int where 0 <= it < 5

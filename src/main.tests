@@ -224,6 +224,23 @@ test "the client's demo is the same whatever a removed screen showed or was name
   })
 }
 
+test "the client's demo is the same whatever the buttons to a removed screen said" with scenarios {
+  other: Text = each("", "Help", "Acme's prices", "é".repeat(200))
+  with_demo(() => {
+    expect run_command("trim whole.demo -c billing -o first.demo").exit_code == 0
+    var reworded = tour_json.replace(
+      `"Next", "role": "next", "to": "billing"`,
+      `"Pay", "role": "next", "to": "billing"`,
+    )
+    for label in ["Back", "Invoices", "Pay"] { reworded = reworded.replace(label, other) }
+    write_file("crm/tour.json", reworded)
+    expect run_command("pack crm -o whole.demo").exit_code == 0
+    expect run_command("trim whole.demo -c billing -o second.demo").stdout
+      .contains("home: next \"{other}\" led to billing")
+    expect bytes_of("first.demo") == bytes_of("second.demo")
+  })
+}
+
 test "a refused cut leaves the output as it was" with scenarios {
   with_demo(() => {
     write_file("client.demo", "earlier")

@@ -4,7 +4,8 @@ import ./tour { Button, Role, Screen, Tour }
 
 // A line is a screen's name and then any of: required, ending, #FEATURE, and buttons to other
 // screens, which are >NEXT, <BACK and @LINK. A button that names no screen is disabled. Each
-// button has a pixel to itself, but one that ends with ^ is under the next.
+// button has a pixel to itself, but one that ends with ^ is under the next. Its label is
+// its role, unless it's marked with ~ for an empty one.
 pub fn outline(lines: [Str]) -> Tour {
   names = lines.map(line => line.cut(' ').0)
   screens = lines.map(line => {
@@ -33,10 +34,10 @@ fn buttons(words: [Str], names: [Str]) -> List<Button> {
 
     area = Area { left, top: 0, right: left + 1, bottom: 1 }
     row.push(Button {
-      label: role.name,
+      label: if word.contains("~") { "" } else { role.name },
       area,
       role,
-      target: names.find(word[1..].trim_suffix("^")),
+      target: names.find(word[1..].trim_suffix("^").trim_suffix("~")),
     })
 
     if not word.ends_with("^") { left += 1 }

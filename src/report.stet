@@ -58,9 +58,10 @@ pub fn edits(whole: Demo, trimmed: Trimmed) -> Text {
     }
 
     for index, button in screen.buttons {
-      old_target = before.screens[was].buttons[index].target else continue
+      old_button = before.screens[was].buttons[index]
+      old_target = old_button.target else continue
       if survivors.has(old_target) { continue }
-      line = "{screen.name}: {label_of(button)} led to {before.screens[old_target].name}"
+      line = "{screen.name}: {label_of(old_button)} led to {before.screens[old_target].name}"
       match button.target {
         some(target) => redirected.push("{line}, now to {after.screens[target].name}")
         none => disabled.push(line)
