@@ -320,3 +320,175 @@ test "a demo that grows without its removed base is written, and the report says
       == "Kept 5 of 6 screens, in {after} bytes, which isn't smaller than {before}."
   })
 }
+
+// A row of a picture. Each letter stands for 8 pixels, in which its gray alternates with that of
+// ".". The next row has them the other way round.
+fn checkered(letters: Str, y: Int) -> Text {
+  letters.char_list().map(ink => (if y % 2 == 0 { "{ink}." } else { ".{ink}" }).repeat(4)).join("")
+}
+
+fn squares(letters: Str) -> List<Text> { List.filled_by(8, y => checkered(letters, y)) }
+
+// Each character is a gray pixel.
+fn write_picture(name: Str, rows: [Text]) {
+  pixels = rows.join("").bytes.flat_map(gray => List.filled(3, gray))
+  write_file("crm/{name}.ppm", concat(["P6\n{rows[0].size} {rows.size}\n255\n", pixels]))
+}
+
+fn button_json(label: Str, role: Str, to: Str?, x: Int) -> Text {
+  target = if to is some(name) { ", \"to\": \"{name}\"" } else { "" }
+  area = "\"x\": {x}, \"y\": 0, \"width\": 4, \"height\": 4"
+  "\{\"label\": \"{label}\", \"role\": \"{role}\"{target}, {area}}"
+}
+
+fn next_json(to: Str) -> Text { button_json("Next", "next", to, 0) }
+
+// Three dialogs over the billing page. The labels are those of the buttons that lead to billing.
+fn record_dialogs(link: Str, next: Str, back: Str) {
+  write_file(
+    "crm/tour.json",
+    """
+      \{"screens": [
+        \{"name": "home", "picture": "home.ppm", "buttons": [
+          {button_json(link, "link", "billing", 8)},
+          {button_json("Help", "link", none, 16)},
+          {next_json("teaser")}]},
+        \{"name": "teaser", "picture": "teaser.ppm", "buttons": [
+          {button_json(next, "next", "billing", 0)}]},
+        \{"name": "billing", "picture": "billing.ppm", "features": ["billing"], "buttons": [
+          {next_json("upgrade")}, {button_json("Back", "back", "teaser", 8)}]},
+        \{"name": "upgrade", "picture": "upgrade.ppm", "buttons": [
+          {button_json(back, "back", "billing", 8)}, {next_json("confirm")}]},
+        \{"name": "confirm", "picture": "confirm.ppm", "buttons": [{next_json("sign-up")}]},
+        \{"name": "sign-up", "picture": "home.ppm", "required": true, "ending": true}]}
+      """,
+  )
+  write_picture("home", squares("m..........."))
+  write_picture("teaser", squares("mtutututnutu"))
+  write_picture("billing", squares("mabcfghinopq"))
+  var dialog = squares("mabcfghinddq")
+  write_picture("upgrade", dialog)
+  dialog[3] = "{dialog[3][..75]}#{dialog[3][76..]}"
+  write_picture("confirm", dialog)
+}
+
+test "trim names every dialog over a removed page, however it's stored" with scenarios {
+  reported = """
+    Kept 5 of 6 screens, in 6,862 bytes, down from 7,527.
+    Removed screens (1):
+      billing
+    Screens that show parts of removed ones (3):
+      upgrade: 9 squares of billing, within 88x8 at 8,0
+      confirm: 9 squares of billing, within 88x8 at 8,0
+      teaser: 1 square of billing, within 8x8 at 64,0
+    Rebuilt screens (1):
+      upgrade: was over billing, now stored whole
+    Redirected buttons (2):
+      teaser: next "On to billing" led to billing, now to upgrade
+      upgrade: back "Back to billing" led to billing, now to teaser
+    Disabled buttons (1):
+      home: link "Acme's prices" led to billing
+    No dead ends.
+
+    """
+  with_demo(() => {
+    record_dialogs("Acme's prices", "On to billing", "Back to billing")
+    expect run_command("pack crm --out whole.demo")
+      == CommandResult { stdout: "6 screens of 96x8, in 7,527 bytes.\nNo dead ends.\n" }
+    expect run_command("trim whole.demo --cut billing --out client.demo")
+      == CommandResult { stdout: reported }
+  })
+}
+
+test "the dialogs' demo has nothing of the labels that led to billing" with scenarios {
+  listed = """
+    5 screens of 96x8, in 6,862 bytes.
+    home, stored whole
+      link "" -> (disabled)
+      link "Help" -> (disabled)
+      next "Next" -> teaser
+    teaser, stored whole
+      next "" -> upgrade
+    upgrade, stored whole
+      back "" -> teaser
+      next "Next" -> confirm
+    confirm, stored as 1 rectangle over upgrade
+      next "Next" -> sign-up
+    sign-up (required, ending), stored as 0 rectangles over home
+    No dead ends.
+
+    """
+  with_demo(() => {
+    record_dialogs("Acme's prices", "On to billing", "Back to billing")
+    expect run_command("pack crm -o whole.demo").exit_code == 0
+    expect run_command("trim whole.demo -c billing -o client.demo").exit_code == 0
+    expect run_command("show client.demo") == CommandResult { stdout: listed }
+    record_dialogs("Help", "", "Next")
+    expect run_command("pack crm -o whole.demo").exit_code == 0
+    expect run_command("trim whole.demo -c billing -o reworded.demo").exit_code == 0
+    expect bytes_of("reworded.demo") == bytes_of("client.demo")
+  })
+}
+
+// A picture of 12x9, which has a whole square and three smaller ones.
+fn write_ragged(name: Str, top: Str, bottom: Str) {
+  write_picture(name, squares(top).map(row => Text(row[..12])) + [Text(bottom)])
+}
+
+test "a square at an edge counts, but not one that's plain or differs by a pixel" with scenarios {
+  without_billing = """
+    Kept 6 of 8 screens, in 1,692 bytes, down from 2,710.
+    Removed screens (2):
+      plans
+      invoice
+    Screens that show parts of removed ones (2):
+      more: 3 squares of invoice, within 12x9 at 0,0
+      edge: 2 squares of plans, within 4x9 at 8,0
+    Redirected buttons (1):
+      home: next "Next" led to plans, now to edge
+    No dead ends.
+
+    """
+  without_reports = """
+    Kept 7 of 8 screens, in 2,186 bytes, down from 2,710.
+    Removed screens (1):
+      chart
+    Redirected buttons (1):
+      more: next "Next" led to chart, now to end
+    No dead ends.
+
+    """
+  with_demo(() => {
+    write_file(
+      "crm/tour.json",
+      """
+        \{"screens": [
+          \{"name": "home", "picture": "home.ppm", "buttons": [{next_json("plans")}]},
+          \{"name": "plans", "picture": "plans.ppm", "features": ["billing"], "buttons": [
+            {next_json("invoice")}]},
+          \{"name": "invoice", "picture": "invoice.ppm", "features": ["billing"], "buttons": [
+            {next_json("edge")}]},
+          \{"name": "edge", "picture": "edge.ppm", "buttons": [{next_json("near")}]},
+          \{"name": "near", "picture": "near.ppm", "buttons": [{next_json("more")}]},
+          \{"name": "more", "picture": "more.ppm", "buttons": [{next_json("chart")}]},
+          \{"name": "chart", "picture": "chart.ppm", "features": ["reports"], "buttons": [
+            {next_json("end")}]},
+          \{"name": "end", "picture": "home.ppm", "ending": true}]}
+        """,
+    )
+    write_ragged("home", "..", "............")
+    write_ragged("plans", "ab", "GGGGGGGGd.d.")
+    write_ragged("invoice", "eb", "f.f.f.f.d.d.")
+    write_ragged("edge", ".b", "........d.d.")
+    write_ragged("more", "e.", "f.f.f.f.d.d.")
+    write_ragged("chart", "wx", "y.y.y.y.z.z.")
+    almost = List.filled_by(7, y => checkered("a", y) + "....")
+    write_picture("near", almost + ["#a.a.a.a....", "GGGGGGGG...."])
+    expect run_command("pack crm --out whole.demo")
+      == CommandResult { stdout: "8 screens of 12x9, in 2,710 bytes.\nNo dead ends.\n" }
+    expect run_command("trim whole.demo --cut billing --out client.demo")
+      == CommandResult { stdout: without_billing }
+    expect run_command("trim whole.demo --cut reports --out other.demo")
+      == CommandResult { stdout: without_reports }
+  })
+}
