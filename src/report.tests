@@ -1,4 +1,7 @@
+import random
+import ./film { Film }
 import ./outlines { outline }
+import ./sketches { sketch }
 
 test "the warnings name each dead end and each screen that can't be reached, in order" {
   tangled = outline([
@@ -38,4 +41,106 @@ test "in a long tour with no ending, every screen is named" {
 
 test "a covered button isn't a way out" {
   expect warnings(outline(["a ending @b", "b <a^ @"])) == "Dead ends (1):\n  b: no way out\n"
+}
+
+// A screen with a byte for each pixel.
+data Page { rows: List<List<u8>>, is_removed: Bool }
+
+const parts_heading = "Screens that show parts of removed ones"
+
+// The lines of a cut's report from that heading on, if it comes right after the removed screens.
+// Each screen is named by its position, and has no buttons.
+fn reported_parts(pages: [Page]) -> List<Text> {
+  names = List.filled_by(pages.size, at => if pages[at].is_removed { "{at} #x" } else { "{at}" })
+  pictures = pages.map(page => sketch(page.rows.map(row => row.utf8() else panic("it's ASCII"))))
+  whole = Demo {
+    tour: outline(names.map(name => name[..])),
+    film: Film.of(pictures[0].dimensions, pictures),
+  }
+
+  printed = edits(whole, trim.without(whole, ["x"])).lines().map(line => Text(line))
+  rest = printed[1 + pages.count(page => page.is_removed)..]
+  copy rest[..rest.find_where(line => line.starts_with("Rebuilt screens")) else rest.size]
+}
+
+fn Page.square(self, left: Int, top: Int) -> List<u8> {
+  @rows[top..].first_items(8).flat_map(row => copy row[left..].first_items(8))
+}
+
+// The top left corner of each square that the two share.
+fn shared_corners(survivor: Page, removed: Page, first: Page) -> List<(Int, Int)> {
+  var corners = List<(Int, Int)>()
+  for top in 0..first.rows.size by 8 {
+    for left in 0..first.rows[0].size by 8 {
+      pixels = survivor.square(left, top)
+      if Set.of(pixels).size == 1 or pixels == first.square(left, top) { continue }
+      if pixels == removed.square(left, top) { corners.push((left, top)) }
+    }
+  }
+
+  corners
+}
+
+// A slow model of that list, which compares every survivor with every removed screen.
+fn expected_parts(pages: [Page]) -> List<Text> {
+  var found = List<(Int, Int, Text)>()
+  for at, survivor in pages {
+    if survivor.is_removed { continue }
+    var most = List<(Int, Int)>(), source = 0
+    for other, page in pages {
+      corners = shared_corners(survivor, page, pages[0])
+      if page.is_removed and corners.size > most.size { (most, source) = (corners, other) }
+    }
+
+    if most.is_empty() { continue }
+    (xs, ys) = (most.map(corner => corner.0).sorted(), most.map(corner => corner.1).sorted())
+    width = min(xs[xs.size - 1] + 8, survivor.rows[0].size) - xs[0]
+    height = min(ys[ys.size - 1] + 8, survivor.rows.size) - ys[0]
+    count = if most.size == 1 { "1 square" } else { "{most.size} squares" }
+    place = "{width}x{height} at {xs[0]},{ys[0]}"
+    found.push((-most.size, at, "  {at}: {count} of {source}, within {place}"))
+  }
+
+  if found.is_empty() { return [] }
+  ["{parts_heading} ({found.size}):"] + found.sorted().map(entry => entry.2)
+}
+
+// Each page is an earlier one or a blank, with a few boxes on it. They're then shuffled, so that a
+// dialog may come before its page.
+fn random_pages(edit rng: random.Rng) -> List<Page> {
+  (width, height) = (1 + rng.below(34), 1 + rng.below(26))
+  var drawn: List<List<List<u8>>> = [List.filled(height, List.filled(width, u8(' ')))]
+  for _ in 0..2 + rng.below(7) {
+    var rows = copy drawn[rng.below(drawn.size)]
+    for _ in 0..rng.below(4) {
+      (left, top) = (rng.below(width), rng.below(height))
+      longest = if rng.below(4) == 0 { 1 } else { 34 }
+      (right, bottom) = (left + 1 + rng.below(longest), top + 1 + rng.below(longest))
+      inks = ["a", "b", "ab", "a b"][rng.below(4)]
+      for y in top..min(bottom, height) {
+        for x in left..min(right, width) { rows[y][x] = inks[(x + y) % inks.size] }
+      }
+    }
+
+    drawn.push(rows)
+  }
+
+  rng.shuffle(edit drawn)
+  var pages = List<Page>()
+  for at, rows in drawn {
+    pages.push(Page { rows, is_removed: at > 0 and rng.below(3) == 0 })
+  }
+
+  pages[1 + rng.below(pages.size - 1)].is_removed = true
+  pages
+}
+
+test "any cut's report lists just the survivors that share squares with removed screens" (
+  seed: u64,
+) {
+  var rng = random.new(seed)
+  for _ in 0..5 {
+    pages = random_pages(edit rng)
+    expect reported_parts(pages) == expected_parts(pages)
+  }
 }
