@@ -16,6 +16,7 @@ pub data Area { left: Coordinate, top: Coordinate, right: Coordinate, bottom: Co
 pub fn Area.width(self) -> Int { @right - @left }
 pub fn Area.height(self) -> Int { @bottom - @top }
 pub fn Area.pixel_count(self) -> Int { @width() * @height() }
+pub fn Area.label(self) -> Text { "{@width()}x{@height()} at {@left},{@top}" }
 
 pub fn Area.has(self, x: Int, y: Int) -> Bool { @left <= x < @right and @top <= y < @bottom }
 

@@ -167,7 +167,7 @@ test "trim reports what it removed, rebuilt, redirected and disabled, and the de
       Kept 4 of 5 screens, in {size_of("client.demo")} bytes, down from {size_of("whole.demo")}.
       Removed screens (1):
         billing
-      Rebuilt screens, which may still show parts of removed ones (1):
+      Rebuilt screens (1):
         plans: was over billing, now stored whole
       Redirected buttons (1):
         home: next "Next" led to billing, now to plans

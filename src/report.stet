@@ -3,6 +3,7 @@ import printf
 import ./cut { Refusal }
 import ./demo { Demo }
 import ./film { Frame }
+import ./glimpses { Glimpse }
 import ./tour { Button, Screen, Tour }
 import ./trim { Trimmed }
 
@@ -45,7 +46,8 @@ pub fn savings(whole: Demo, whole_size: Size, trimmed: Trimmed, trimmed_size: Si
   "Kept {screens}, in {trimmed_size.with_noun("byte")}, {comparison} {whole_size.with_commas()}.\n"
 }
 
-// The screens that a cut removed or rebuilt, and the buttons that it changed.
+// The screens that a cut removed, those that show parts of them, those that it rebuilt, and the
+// buttons that it changed.
 pub fn edits(whole: Demo, trimmed: Trimmed) -> Text {
   survivors = Set.of(trimmed.kept)
   (before, after) = (whole.tour, trimmed.demo.tour)
@@ -69,13 +71,20 @@ pub fn edits(whole: Demo, trimmed: Trimmed) -> Text {
     }
   }
 
-  removed = before.names(before.indexes_where(index => not survivors.has(index)))
+  removed = before.indexes_where(index => not survivors.has(index))
+  shown = glimpses.find(whole.film, trimmed.kept, removed).map(each => glimpse_line(each, before))
   lines(
-    listing("Removed screens", removed)
-      + listing("Rebuilt screens, which may still show parts of removed ones", rebuilt)
+    listing("Removed screens", before.names(removed))
+      + listing("Screens that show parts of removed ones", shown)
+      + listing("Rebuilt screens", rebuilt)
       + listing("Redirected buttons", redirected)
       + listing("Disabled buttons", disabled)
   )
+}
+
+fn glimpse_line(glimpse: Glimpse, whole: Tour) -> Text {
+  squares = "{glimpse.square_count.with_noun("square")} of {whole.screens[glimpse.removed].name}"
+  "{whole.screens[glimpse.survivor].name}: {squares}, within {glimpse.bounds.label()}"
 }
 
 // The lines that a report has to end with, for this tour.

@@ -144,3 +144,26 @@ test "any cut's report lists just the survivors that share squares with removed 
     expect reported_parts(pages) == expected_parts(pages)
   }
 }
+
+fn one_row(pixels: Str, is_removed: Bool = false) -> Page {
+  Page { rows: [copy pixels.bytes], is_removed }
+}
+
+test "a count of 1,000 squares has a comma" {
+  page = "ab".repeat(4000)
+  expect reported_parts([one_row(" ".repeat(8000)), one_row(page), one_row(page, true)])
+    == ["{parts_heading} (1):", "  1: 1,000 squares of 2, within 8000x1 at 0,0"]
+}
+
+test "a square is shared even if the two rows are split into runs at different places" {
+  // A run has at most 256 pixels, so these are split at 256 and at 259.
+  (page, dialog) = ("a".repeat(263) + "b", "ccc" + "a".repeat(260) + "b")
+  expect reported_parts([one_row(" ".repeat(264)), one_row(page, true), one_row(dialog)])
+    == ["{parts_heading} (1):", "  2: 1 square of 1, within 8x1 at 256,0"]
+}
+
+test "a part of a removed screen isn't listed if it's moved, or is on the first screen" {
+  page = one_row("abababab        ", true)
+  expect reported_parts([one_row(" ".repeat(16)), page, one_row("        abababab")]).is_empty()
+  expect reported_parts([one_row("ababababcccccccc"), page, one_row("abababab        ")]).is_empty()
+}
