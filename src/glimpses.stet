@@ -1,9 +1,11 @@
 // Finds the survivors that show parts of removed screens, by comparing what they draw in each
 // square of a grid.
-import arrays
+part proofs/glimpses
+
 import parallel
+import ./demo { Demo }
 import ./film { Film }
-import ./geometry { Area, Dimensions }
+import ./geometry { Area, Dimensions, Side }
 import ./picture { Picture }
 import ./runs { Color }
 import ./tour { start }
@@ -13,6 +15,61 @@ const side = 8  // of a square, in pixels
 // A survivor, and the removed screen with which it shares the most squares. Both are positions in
 // the whole demo. `bounds` is the smallest area that holds those squares.
 pub data Glimpse { survivor: Size, removed: Size, square_count: Size, bounds: Area }
+
+// Whether the area is one of the grid's squares.
+pub spec fn is_square(area: Area, screen: Dimensions) -> Bool {
+  area.left % 8 == 0
+    and area.top % 8 == 0
+    and area.right == min(area.left + 8, screen.width)
+    and area.bottom == min(area.top + 8, screen.height)
+}
+
+pub spec fn are_alike(whole: Film, first: Int, second: Int, area: Area) -> Bool {
+  every y in area.top..area.bottom {
+    every x in area.left..area.right { whole.color_at(first, x, y) == whole.color_at(second, x, y) }
+  }
+}
+
+pub spec fn is_one_color(whole: Film, screen: Int, area: Area) -> Bool {
+  every y in area.top..area.bottom {
+    every x in area.left..area.right {
+      whole.color_at(screen, x, y) == whole.color_at(screen, area.left, area.top)
+    }
+  }
+}
+
+// This defines when a survivor shares a square with a removed screen.
+pub spec fn shares(whole: Film, survivor: Int, removed: Int, area: Area) -> Bool {
+  opaque
+
+  is_square(area, whole.dimensions)
+    and are_alike(whole, survivor, removed, area)
+    and not is_one_color(whole, survivor, area)
+    and not are_alike(whole, survivor, start, area)
+}
+
+pub spec fn shares_any(whole: Film, survivor: Int, removed: Int) -> Bool {
+  any area: Area { shares(whole, survivor, removed, area) }
+}
+
+// Whether each survivor that shares a square with a removed screen has one glimpse, which names
+// such a screen, and there are no others.
+pub spec fn are_exact(found: [Glimpse], whole: Film, kept: [Size]) -> Bool {
+  (every glimpse in found {
+    kept.has(glimpse.survivor)
+      and glimpse.removed < whole.frames.size
+      and not kept.has(glimpse.removed)
+      and shares_any(whole, glimpse.survivor, glimpse.removed)
+  })
+    and found.all_distinct(glimpse => glimpse.survivor)
+    and every survivor in kept {
+      every removed in 0..whole.frames.size {
+        if not kept.has(removed) and shares_any(whole, survivor, removed) {
+          any glimpse in found { glimpse.survivor == survivor }
+        }
+      }
+    }
+}
 
 // One screen's pixels in a square. A smaller square at an edge is filled out by repeating its last
 // column and row, which doesn't change whether it's all one color or the same as another.
@@ -25,42 +82,167 @@ type Look = u32
 // them.
 data Square { area: Area, removed: List<Look>, kept: List<Look?> }
 
-// The most squares come first, and ties are in the order of `kept`.
-pub fn find(whole: Film, kept: [Size], removed: [Size]) -> List<Glimpse> {
-  pictures = whole.draw()
-  rows = parallel.filled_by(whole.dimensions.height.ceil_div(side), row => {
-    shared_in_row(pictures, row, kept, removed)
-  })
-
-  squares = rows.join([])
-  found = parallel.filled_by(kept.size, at => glimpse_of(at, squares, kept, removed))
-  found.filter_map(glimpse => glimpse).sorted_by(glimpse => -glimpse.square_count)
+// Whether the looks tell just which survivors share the square with which removed screens.
+spec fn Square.is_true(self, whole: Film, kept: [Size], removed: [Size]) -> Bool {
+  @kept.size == kept.size and @removed.size == removed.size and every at, survivor in kept {
+    every other, source in removed {
+      (@kept[at] == @removed[other]) == shares(whole, survivor, source, @area)
+    }
+  }
 }
 
-// The squares in one row of the grid that any survivor shares.
-fn shared_in_row(pictures: [Picture], row: Size, kept: [Size], removed: [Size]) -> List<Square> {
-  dimensions = pictures[start].dimensions
-  tiles = pictures.map(picture => tiles_in_row(picture, row))
-  var squares = List<Square>()
-  for column, first in tiles[start] {
-    var looks = Map<Tile, Look>()
-    removed_looks =
-      removed.map(screen => looks.get_or_insert(tiles[screen][column], Look(looks.size)))
-    kept_looks = kept.map(screen => {
-      tile = tiles[screen][column]
-      if tile == first or is_plain(tile) { none } else { looks.get(tile) }
-    })
+spec fn is_shared(area: Area, whole: Film, kept: [Size], removed: [Size]) -> Bool {
+  any survivor in kept {
+    any source in removed { shares(whole, survivor, source, area) }
+  }
+}
 
-    if kept_looks.any(look => look is not none) {
-      squares.push(Square {
-        area: area_at(dimensions, column, row),
-        removed: removed_looks,
-        kept: kept_looks,
-      })
+// The most squares come first, and ties are in the order of `kept`.
+pub fn find(whole: Demo, kept: [Size]) -> List<Glimpse> {
+  proved require whole.tour.is_selection(kept)
+  claim are_exact(result, whole.film, kept)
+
+  survivors = Set.of(kept)
+  removed = whole.tour.indexes_where(screen => not survivors.has(screen))
+  squares = shared_squares(whole.film, kept, removed)
+  each_kept = parallel.filled_by(kept.size, at => glimpse_of(at, squares, kept, removed))
+  prove every at, entry in each_kept {
+    if entry is some(glimpse) { glimpse.survivor == kept[at] }
+  }
+
+  prove every entry in each_kept {
+    if entry is some(glimpse) {
+      removed.has(glimpse.removed) and shares_any(whole.film, glimpse.survivor, glimpse.removed)
     }
   }
 
+  prove every at, entry in each_kept {
+    every source in removed {
+      if entry is none { not shares_any(whole.film, kept[at], source) }
+    }
+  }
+
+  found = each_kept.filter_map(entry => entry)
+  proof distinct_entries(each_kept, kept)
+  prove are_exact(found, whole.film, kept)
+  found.sorted_by(glimpse => -glimpse.square_count)
+}
+
+// The squares that any survivor shares.
+fn shared_squares(whole: Film, kept: [Size], removed: [Size]) -> List<Square> {
+  proved require whole.frames.size > 0
+  proved require every screen in kept { screen < whole.frames.size }
+  proved require every screen in removed { screen < whole.frames.size }
+  claim every square in result { square.is_true(whole, kept, removed) }
+  claim every area: Area {
+    if is_shared(area, whole, kept, removed) {
+      any square in result { square.area == area }
+    }
+  }
+
+  pictures = whole.draw()
+  rows = parallel.filled_by(whole.dimensions.height.ceil_div(side), row => {
+    shared_in_row(whole, pictures, row, kept, removed)
+  })
+
+  prove every squares in rows {
+    every square in squares { square.is_true(whole, kept, removed) }
+  }
+
+  prove every area: Area {
+    if is_shared(area, whole, kept, removed) {
+      area.top / side < rows.size and any square in rows[area.top / side] { square.area == area }
+    }
+  } by {
+    prove is_square(area, whole.dimensions)
+  }
+
+  rows.flat_map(squares => squares)
+}
+
+fn shared_in_row(
+  whole: Film,
+  pictures: [Picture],
+  row: Size,
+  kept: [Size],
+  removed: [Size],
+) -> List<Square> {
+  proved require pictures.size > 0
+    and every screen, picture in pictures { whole.draws(screen, picture) }
+  proved require row * side < whole.dimensions.height
+  proved require every screen in kept { screen < pictures.size }
+  proved require every screen in removed { screen < pictures.size }
+  claim every square in result { square.is_true(whole, kept, removed) }
+  claim every area: Area {
+    if area.top == row * side and is_shared(area, whole, kept, removed) {
+      any square in result { square.area == area }
+    }
+  }
+
+  tiles = pictures.map(picture => tiles_in_row(picture, row))
+  var squares = List<Square>()
+  for column in 0..whole.dimensions.width.ceil_div(side) {
+    invariant every square in squares { square.is_true(whole, kept, removed) }
+    invariant every area: Area {
+      if area.top == row * side
+          and area.left < column * side
+          and is_shared(area, whole, kept, removed) {
+        any square in squares { square.area == area }
+      }
+    }
+
+    square = compare(area_at(whole.dimensions, column, row), tiles, column, kept, removed)
+    prove every at, survivor in kept {
+      every other, source in removed {
+        (square.kept[at] == square.removed[other]) == shares(whole, survivor, source, square.area)
+      }
+    } by {
+      tiles_tell_sharing(
+        whole,
+        square.area,
+        survivor,
+        source,
+        tiles[survivor][column],
+        tiles[source][column],
+        tiles[start][column],
+      )
+    }
+
+    if square.kept.any(look => look is not none) { squares.push(square) }
+  }
+
   squares
+}
+
+fn compare(area: Area, tiles: [List<Tile>], column: Size, kept: [Size], removed: [Size]) -> Square {
+  claim result.area == area
+    and result.kept.size == kept.size
+    and result.removed.size == removed.size
+  claim every at, survivor in kept {
+    every other, source in removed {
+      tile = tiles[survivor][column]
+      (result.kept[at] == result.removed[other])
+        == (tile == tiles[source][column] and tile != tiles[start][column] and not is_plain(tile))
+    }
+  }
+
+  var looks = Map<Tile, Look>(), removed_looks = List<Look>()
+  for done, screen in removed {
+    invariant removed_looks.size == done
+    invariant every tile, look in looks { look < looks.size and looks.key_at(look) == tile }
+    invariant every other in 0..done {
+      looks.get(tiles[removed[other]][column]) == removed_looks[other]
+    }
+
+    removed_looks.push(looks.get_or_insert(tiles[screen][column], Look(looks.size)))
+  }
+
+  kept_looks = kept.map(screen => {
+    tile = tiles[screen][column]
+    if tile == tiles[start][column] or is_plain(tile) { none } else { looks.get(tile) }
+  })
+
+  Square { area, removed: removed_looks, kept: kept_looks }
 }
 
 fn area_at(dimensions: Dimensions, column: Size, row: Size) -> Area {
@@ -74,28 +256,93 @@ fn area_at(dimensions: Dimensions, column: Size, row: Size) -> Area {
 }
 
 fn tiles_in_row(picture: Picture, row: Size) -> List<Tile> {
+  proved require row * side < picture.dimensions.height
+  claim result.size == picture.dimensions.width.ceil_div(side)
+  claim every column, tile in result {
+    every y in 0..side {
+      every x in 0..side {
+        tile[y][x] == picture.color_at(
+          min(column * side + x, picture.dimensions.width - 1),
+          min(row * side + y, picture.dimensions.height - 1),
+        )
+      }
+    }
+  }
+
   Dimensions { width, height } = picture.dimensions
   lines = List.filled_by(side, y => picture.row(min(row * side + y, height - 1)))
-  List.filled_by(width.ceil_div(side), column => {
-    arrays.filled_by(y => arrays.filled_by(x => lines[y][min(column * side + x, width - 1)]))
-  })
+  prove every y, line in lines {
+    line.size == width and every x, color in line {
+      color == picture.color_at(x, min(row * side + y, height - 1))
+    }
+  }
+
+  List.filled_by(width.ceil_div(side), column => tile_at(lines, column * side, width))
+}
+
+fn tile_at(lines: [List<Color>], left: Size, width: Side) -> Tile {
+  proved require lines.size == side and every line in lines { line.size == width }
+  claim every y in 0..side {
+    every x in 0..side { result[y][x] == lines[y][min(left + x, width - 1)] }
+  }
+
+  var tile: Tile = [[0; side]; side]
+  for y, line in lines {
+    for x in 0..side { tile[y][x] = line[min(left + x, width - 1)] }
+  }
+
+  tile
 }
 
 fn is_plain(tile: Tile) -> Bool { tile == [[tile[0][0]; side]; side] }
 
 fn glimpse_of(at: Size, squares: [Square], kept: [Size], removed: [Size]) -> Glimpse? {
+  claim match result {
+    some(glimpse) => glimpse.survivor == kept[at] and any other, source in removed {
+      glimpse.removed == source
+        and any square in squares { square.kept[at] == square.removed[other] }
+    }
+    none => every square in squares {
+      every other in 0..removed.size { square.kept[at] != square.removed[other] }
+    }
+  }
+
+  proved require at < kept.size and every square in squares {
+    square.kept.size == kept.size and square.removed.size == removed.size
+  }
+
   var counts = List.filled(removed.size, u32(0))
-  for square in squares {
+  for done, square in squares {
+    invariant counts.size == removed.size and every other, count in counts {
+      count == squares[..done].count(each => each.kept[at] == each.removed[other])
+    }
+
     look = square.kept[at] else continue
     for other, edit count in counts { count += u32(square.removed[other] == look) }
   }
 
   most = try counts.find_max_by(count => count)
   var bounds: Area? = none
-  for square in squares {
+  for done, square in squares {
+    invariant (bounds is none)
+      == (squares[..done].count(each => each.kept[at] == each.removed[most]) == 0)
+
     if square.kept[at] == square.removed[most] {
       bounds = square.area.union(bounds else square.area)
     }
+  }
+
+  prove every count in counts { count <= counts[most] }
+  prove if bounds is none {
+    every count in counts { count == 0 }
+  }
+
+  prove every other in 0..removed.size {
+    every square in squares {
+      if square.kept[at] == square.removed[other] { counts[other] > 0 }
+    }
+  } by {
+    count_range(squares, each => each.kept[at] == each.removed[other])
   }
 
   Glimpse {

@@ -114,6 +114,20 @@ fn trim_file(source: Path, features: [Text], out: Path) {
 
   claim if succeeds { has_warned_of_saved_demo() }
 
+  // The report lists just the survivors that show parts of removed screens.
+  claim if succeeds {
+    io.printed() is some(printed) and any io.read(path, _) returned contents {
+      any trim.without(_, _) returned left {
+        any report.parts_shown(_, _) returned text {
+          identical(path, source)
+            and left.is_faithful(demo.decode(contents), features)
+            and report.lists_glimpses(text, demo.decode(contents), left.kept)
+            and printed.contains(text)
+        }
+      }
+    }
+  }
+
   // Only an unfair cut is refused, and then nothing is written.
   claim if fails Failure.refused(_) {
     io.save never called and any io.read(path, _) returned contents {

@@ -49,6 +49,11 @@ pub fn savings(whole: Demo, whole_size: Size, trimmed: Trimmed, trimmed_size: Si
 // The screens that a cut removed, those that show parts of them, those that it rebuilt, and the
 // buttons that it changed.
 pub fn edits(whole: Demo, trimmed: Trimmed) -> Text {
+  proved require whole.tour.is_selection(trimmed.kept)
+  claim any parts_shown(_, _) returned listed_parts {
+    result.contains(listed_parts) and lists_glimpses(listed_parts, whole, trimmed.kept)
+  }
+
   survivors = Set.of(trimmed.kept)
   (before, after) = (whole.tour, trimmed.demo.tour)
   var rebuilt = List<Text>(), redirected = List<Text>(), disabled = List<Text>()
@@ -71,18 +76,53 @@ pub fn edits(whole: Demo, trimmed: Trimmed) -> Text {
     }
   }
 
-  removed = before.indexes_where(index => not survivors.has(index))
-  shown = glimpses.find(whole.film, trimmed.kept, removed).map(each => glimpse_line(each, before))
-  lines(
-    listing("Removed screens", before.names(removed))
-      + listing("Screens that show parts of removed ones", shown)
-      + listing("Rebuilt screens", rebuilt)
+  removed = before.names(before.indexes_where(index => not survivors.has(index)))
+  removals = lines(listing("Removed screens", removed))
+  parts = parts_shown(whole, trimmed.kept)
+  repairs = lines(
+    listing("Rebuilt screens", rebuilt)
       + listing("Redirected buttons", redirected)
       + listing("Disabled buttons", disabled)
   )
+
+  text = removals + parts + repairs
+  prove appears_at(text, parts, removals.size)
+  text
+}
+
+// Whether the text lists just the survivors that share a square with a removed screen.
+pub spec fn lists_glimpses(text: [u8], whole: Demo, kept: [Size]) -> Bool {
+  any found: List<Glimpse> {
+    items = found.map(glimpse => due_glimpse_line(glimpse, whole.tour))
+    glimpses.are_exact(found, whole.film, kept)
+      and utf8_chars(text) == as_printed(listed("Screens that show parts of removed ones", items))
+  }
+}
+
+pub spec fn due_glimpse_line(glimpse: Glimpse, whole: Tour) -> [u8] {
+  count = decimal_with_commas(glimpse.square_count)
+    + if glimpse.square_count == 1 { " square" } else { " squares" }
+  name_at(whole, glimpse.survivor)
+    + ": "
+    + count
+    + " of "
+    + name_at(whole, glimpse.removed)
+    + ", within "
+    + glimpse.bounds.label()
+}
+
+pub fn parts_shown(whole: Demo, kept: [Size]) -> Text {
+  proved require whole.tour.is_selection(kept)
+  claim lists_glimpses(result, whole, kept)
+
+  found = glimpses.find(whole, kept)
+  items = found.map(glimpse => glimpse_line(glimpse, whole.tour))
+  lines(listing("Screens that show parts of removed ones", items))
 }
 
 fn glimpse_line(glimpse: Glimpse, whole: Tour) -> Text {
+  claim result == due_glimpse_line(glimpse, whole)
+
   squares = "{glimpse.square_count.with_noun("square")} of {whole.screens[glimpse.removed].name}"
   "{whole.screens[glimpse.survivor].name}: {squares}, within {glimpse.bounds.label()}"
 }
