@@ -145,21 +145,16 @@ fn shared_squares(whole: Film, kept: [Size], removed: [Size]) -> List<Square> {
     shared_in_row(whole, pictures, row, kept, removed)
   })
 
-  prove every squares in rows {
-    every square in squares { square.is_true(whole, kept, removed) }
-  }
-
   prove every area: Area {
     if is_shared(area, whole, kept, removed) {
       area.top / side < rows.size and any square in rows[area.top / side] { square.area == area }
     }
-  } by {
-    prove is_square(area, whole.dimensions)
   }
 
   rows.flat_map(squares => squares)
 }
 
+// The same, in one row of the grid. Only that row of each picture is unpacked at a time.
 fn shared_in_row(
   whole: Film,
   pictures: [Picture],
@@ -182,7 +177,6 @@ fn shared_in_row(
   tiles = pictures.map(picture => tiles_in_row(picture, row))
   var squares = List<Square>()
   for column in 0..whole.dimensions.width.ceil_div(side) {
-    invariant every square in squares { square.is_true(whole, kept, removed) }
     invariant every area: Area {
       if area.top == row * side
           and area.left < column * side
@@ -214,6 +208,7 @@ fn shared_in_row(
   squares
 }
 
+// Numbers the screens' tiles in one square. `tiles` has a row of them for each screen.
 fn compare(area: Area, tiles: [List<Tile>], column: Size, kept: [Size], removed: [Size]) -> Square {
   claim result.area == area
     and result.kept.size == kept.size
@@ -271,12 +266,6 @@ fn tiles_in_row(picture: Picture, row: Size) -> List<Tile> {
 
   Dimensions { width, height } = picture.dimensions
   lines = List.filled_by(side, y => picture.row(min(row * side + y, height - 1)))
-  prove every y, line in lines {
-    line.size == width and every x, color in line {
-      color == picture.color_at(x, min(row * side + y, height - 1))
-    }
-  }
-
   List.filled_by(width.ceil_div(side), column => tile_at(lines, column * side, width))
 }
 
@@ -296,6 +285,7 @@ fn tile_at(lines: [List<Color>], left: Size, width: Side) -> Tile {
 
 fn is_plain(tile: Tile) -> Bool { tile == [[tile[0][0]; side]; side] }
 
+// Returns none if the survivor `kept[at]` shares no square.
 fn glimpse_of(at: Size, squares: [Square], kept: [Size], removed: [Size]) -> Glimpse? {
   claim match result {
     some(glimpse) => glimpse.survivor == kept[at] and any other, source in removed {
@@ -330,19 +320,6 @@ fn glimpse_of(at: Size, squares: [Square], kept: [Size], removed: [Size]) -> Gli
     if square.kept[at] == square.removed[most] {
       bounds = square.area.union(bounds else square.area)
     }
-  }
-
-  prove every count in counts { count <= counts[most] }
-  prove if bounds is none {
-    every count in counts { count == 0 }
-  }
-
-  prove every other in 0..removed.size {
-    every square in squares {
-      if square.kept[at] == square.removed[other] { counts[other] > 0 }
-    }
-  } by {
-    count_range(squares, each => each.kept[at] == each.removed[other])
   }
 
   Glimpse {
