@@ -1,13 +1,12 @@
 # Notes
 
 ## Open questions about the spec
-- **Should the report warn when the first screen itself shows part of a removed page?** Squares that
-  the first screen has are left out, so that a menu bar doesn't put every screen on the list. So if
-  the tour opens with a dialog over the billing page, neither it nor any other screen is listed for
-  the squares that it shows. README.md says to look at the first screen.
+None.
 
 ## Rules that must always hold
-1. Every screen of a feature that I cut is gone, and every other screen is still there.
+A removed screen is one that's cut, dropped or pruned.
+
+1. Every screen that I cut or drop is gone, and every other screen is still there, unless it's pruned.
 2. Every surviving screen draws exactly the same pixels as before.
 3. Pixels that appeared only on removed screens are absent from the file.
 4. No button leads to a removed screen, and a button between two survivors still works.
@@ -15,11 +14,15 @@
    except for a reason that README.md gives.
 6. The report names every dead end in the tour.
 7. My original demo is never overwritten.
-8. A cut never lets a viewer get to a screen that they couldn't get to before.
+8. No cut or route lets a viewer get to a screen that they couldn't get to in the original demo.
 9. The report, which names the removed screens, never ends up in the client's demo.
 10. The report's list of screens that show parts of removed ones names exactly the survivors that
-    share a square with a removed screen, as README.md defines that.
+    share a square with a cut or dropped screen, as README.md defines that.
 11. The client's file holds nothing of the label of a button that led to a removed screen.
+12. A route changes only buttons that led to its OLD.
+13. With `--prune`, the client's demo has exactly the screens that a viewer could reach without it,
+    and every click on them leads where it would have.
+14. Neither the order of the options nor giving one twice changes the file or the report.
 
 ## Other rules
 - Where a removed screen forks, a redirect takes the nearer survivor, or the earlier of two as near,
@@ -27,7 +30,12 @@
 - A trimmed demo that isn't smaller is still written, and the report says so.
 - Demos don't come from strangers, so nothing limits their size.
 - A required screen that couldn't be reached even before the cut gets the cut refused too.
-- A survivor that can't be reached, and isn't required, stays in the demo and is reported.
+- A survivor that can't be reached, and isn't required, stays in the demo and is reported, unless
+  there's a `--prune`.
+- A route counts as used even if only a covered button takes it, or one on a survivor that can't be
+  reached. A `next` or `back` button that gets to NEW by the old rules doesn't count.
+- A refusal gives one reason, and names every screen that's at fault for it. Where routes disagree,
+  that's their OLD.
 - A disabled button keeps its place, as its screen keeps the pixels that draw it.
 - `show` marks a button that can't be clicked as `(covered)`.
 - Dead ends are reported whether or not the cut caused them. In a tour with no ending, every screen
