@@ -1,7 +1,7 @@
 // Removes the screens of some features from a tour, or refuses to.
 part proofs/cut
 
-import ./detours { Detours, Routes }
+import ./detours { Detours, Paths }
 import ./tour { Button, Screen, Tour, start }
 
 // The tour that's left. Its screen `n` was screen `kept[n]` of the whole tour.
@@ -46,16 +46,15 @@ pub spec fn is_retargeted(now: Button, was: Button, kept: [Size]) -> Bool {
 pub spec fn takes_detours(now: Screen, whole: Tour, from: Size, kept: [Size]) -> Bool {
   from < whole.screens.size and every i, was in whole.screens[from].buttons {
     i < now.buttons.size
-      and takes_detour(now.buttons[i], was, from, Routes { whole, kept, role: was.role })
+      and takes_detour(now.buttons[i], was, from, Paths { whole, kept, role: was.role })
   }
 }
 
-pub spec fn takes_detour(now: Button, was: Button, from: Size, routes: Routes) -> Bool {
+pub spec fn takes_detour(now: Button, was: Button, from: Size, paths: Paths) -> Bool {
   before = was.target else return true
-  was.role is :link or routes.kept.has(before) or match now.target {
-    none => routes.is_detour(before, from, none)
-    some(target) =>
-      target < routes.kept.size and routes.is_detour(before, from, routes.kept[target])
+  was.role is :link or paths.kept.has(before) or match now.target {
+    none => paths.is_detour(before, from, none)
+    some(target) => target < paths.kept.size and paths.is_detour(before, from, paths.kept[target])
   }
 }
 

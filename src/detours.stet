@@ -4,10 +4,10 @@ part proofs/detours
 import ./tour { Role, Tour }
 
 // The ways through a tour's removed screens, by buttons of one role.
-pub spec data Routes { whole: Tour, kept: List<Size>, role: Role }
+pub spec data Paths { whole: Tour, kept: List<Size>, role: Role }
 
 // Whether that many clicks are enough to get from the screen to the survivor, passing no other.
-pub spec fn Routes.joins(self, screen: Size, survivor: Size, clicks: Int) -> Bool {
+pub spec fn Paths.joins(self, screen: Size, survivor: Size, clicks: Int) -> Bool {
   decreases clicks
 
   if @kept.has(screen) { return screen == survivor }
@@ -18,7 +18,7 @@ pub spec fn Routes.joins(self, screen: Size, survivor: Size, clicks: Int) -> Boo
 
 // Whether a button on `from` that led to `removed` should now lead to `target`. That's the nearest
 // survivor other than `from`, or the earliest of several, and it's none only if there isn't one.
-pub spec fn Routes.is_detour(self, removed: Size, from: Size, target: Size?) -> Bool {
+pub spec fn Paths.is_detour(self, removed: Size, from: Size, target: Size?) -> Bool {
   opaque
 
   match target {
@@ -30,7 +30,7 @@ pub spec fn Routes.is_detour(self, removed: Size, from: Size, target: Size?) -> 
   }
 }
 
-pub spec fn Routes.is_nearest(
+pub spec fn Paths.is_nearest(
   self,
   removed: Size,
   from: Size,
@@ -80,7 +80,7 @@ pub fn Detours.new(whole: Tour, kept: [Size]) -> Detours {
       every role: Role {
         role is :link
           or kept.has(removed)
-          or Routes { whole, kept, role }.is_detour(
+          or Paths { whole, kept, role }.is_detour(
             removed,
             from,
             result.around(removed, from, role),
@@ -116,11 +116,11 @@ fn search(whole: Tour, kept: [Size], role: Role) -> List<Nearest> {
   claim every screen, nearest in result {
     every from: Size {
       kept.has(screen)
-        or Routes { whole, kept, role }.is_detour(screen, from, nearest.other_than(from)?.survivor)
+        or Paths { whole, kept, role }.is_detour(screen, from, nearest.other_than(from)?.survivor)
     }
   }
 
-  spec routes = Routes { whole, kept, role }
+  spec paths = Paths { whole, kept, role }
   sources = removed_sources(whole, kept, role)
   var queue =
     kept.map(survivor => Visit { screen: survivor, landing: Landing { survivor, clicks: 0 } })
@@ -128,7 +128,7 @@ fn search(whole: Tour, kept: [Size], role: Role) -> List<Nearest> {
   while done < queue.size {
     // All that's been found is in the queue, which is in order, so no later landing is nearer.
     invariant are_queued(found, queue)
-    invariant are_real(queue, routes)
+    invariant are_real(queue, paths)
     invariant is_nearest_first(queue)
     invariant done == queue.size or are_within_a_click(queue, queue[done].landing)
     invariant are_passed_on(queue, done, sources, found)
@@ -136,7 +136,7 @@ fn search(whole: Tour, kept: [Size], role: Role) -> List<Nearest> {
     Visit { screen, landing } = queue[done]
     further = Landing { ..landing, clicks: landing.clicks + 1 }
     for at, source in sources[screen] {
-      invariant are_real(queue, routes)
+      invariant are_real(queue, paths)
       invariant are_queued(found, queue)
       invariant are_within_a_click(queue, landing)
       invariant are_passed_on(queue, done, sources, found)
@@ -150,10 +150,10 @@ fn search(whole: Tour, kept: [Size], role: Role) -> List<Nearest> {
 
   prove every screen, nearest in found {
     every from: Size {
-      kept.has(screen) or routes.is_detour(screen, from, nearest.other_than(from)?.survivor)
+      kept.has(screen) or paths.is_detour(screen, from, nearest.other_than(from)?.survivor)
     }
   } by {
-    search_is_exact(routes, sources, queue, found, screen, from)
+    search_is_exact(paths, sources, queue, found, screen, from)
   }
 
   found
@@ -161,7 +161,7 @@ fn search(whole: Tour, kept: [Size], role: Role) -> List<Nearest> {
 
 // For each screen, the removed ones from which a button with this role leads to it.
 fn removed_sources(whole: Tour, kept: [Size], role: Role) -> List<List<Size>> {
-  claim are_sources(result, Routes { whole, kept, role })
+  claim are_sources(result, Paths { whole, kept, role })
 
   survivors = Set.of(kept)
   var sources = List.filled(whole.screens.size, List<Size>())

@@ -44,12 +44,12 @@ proof fn reached_was_reachable(left: Cut, whole: Tour, features: [Text], now: Si
       }
     } by {
       reached_was_reachable(left, whole, features, from, clicks - 1)
-      click_had_a_route(left, whole, features, from, now)
+      click_had_a_path(left, whole, features, from, now)
     }
   }
 }
 
-proof fn click_had_a_route(left: Cut, whole: Tour, features: [Text], from: Size, to: Size) {
+proof fn click_had_a_path(left: Cut, whole: Tour, features: [Text], from: Size, to: Size) {
   require left.is_exact(whole, features), from < left.kept.size, to < left.kept.size
   require left.tour.leads(from, to), whole.can_reach(left.kept[from])
   claim whole.can_reach(left.kept[to])
@@ -60,29 +60,29 @@ proof fn click_had_a_route(left: Cut, whole: Tour, features: [Text], from: Size,
   } by {
     if was.buttons[i].target is some(before) {
       tour.click_extends_reach(whole, left.kept[from], before)
-      routes = Routes { whole, kept: left.kept, role: was.buttons[i].role }
+      paths = Paths { whole, kept: left.kept, role: was.buttons[i].role }
       prove every clicks: Size {
-        if routes.joins(before, left.kept[to], clicks) { whole.can_reach(left.kept[to]) }
+        if paths.joins(before, left.kept[to], clicks) { whole.can_reach(left.kept[to]) }
       } by {
-        route_extends_reach(routes, before, left.kept[to], clicks)
+        path_extends_reach(paths, before, left.kept[to], clicks)
       }
     }
   }
 }
 
-proof fn route_extends_reach(routes: Routes, screen: Size, survivor: Size, clicks: Size) {
-  require routes.whole.can_reach(screen), routes.joins(screen, survivor, clicks)
-  claim routes.whole.can_reach(survivor)
+proof fn path_extends_reach(paths: Paths, screen: Size, survivor: Size, clicks: Size) {
+  require paths.whole.can_reach(screen), paths.joins(screen, survivor, clicks)
+  claim paths.whole.can_reach(survivor)
   decreases clicks
 
-  if not routes.kept.has(screen) {
-    prove every to in 0..routes.whole.screens.size {
-      if routes.whole.leads_by(routes.role, screen, to) and routes.joins(to, survivor, clicks - 1) {
-        routes.whole.can_reach(survivor)
+  if not paths.kept.has(screen) {
+    prove every to in 0..paths.whole.screens.size {
+      if paths.whole.leads_by(paths.role, screen, to) and paths.joins(to, survivor, clicks - 1) {
+        paths.whole.can_reach(survivor)
       }
     } by {
-      tour.click_extends_reach(routes.whole, screen, to)
-      route_extends_reach(routes, to, survivor, clicks - 1)
+      tour.click_extends_reach(paths.whole, screen, to)
+      path_extends_reach(paths, to, survivor, clicks - 1)
     }
   }
 }

@@ -13,11 +13,11 @@ spec fn Nearest.allows_for(self, onward: Landing) -> Bool {
       or (@second is some(second) and second.is_as_near_as(onward.survivor, onward.clicks + 1)))
 }
 
-spec fn are_sources(sources: [List<Size>], routes: Routes) -> Bool {
-  sources.size == routes.whole.screens.size and every to in 0..sources.size {
+spec fn are_sources(sources: [List<Size>], paths: Paths) -> Bool {
+  sources.size == paths.whole.screens.size and every to in 0..sources.size {
     every from: Size {
       sources[to].has(from)
-        == (not routes.kept.has(from) and routes.whole.leads_by(routes.role, from, to))
+        == (not paths.kept.has(from) and paths.whole.leads_by(paths.role, from, to))
     }
   }
 }
@@ -28,12 +28,12 @@ spec fn starts_at_survivors(queue: [Visit], kept: [Size]) -> Bool {
   }
 }
 
-// Each visit stands for a route that a viewer could take.
-spec fn are_real(queue: [Visit], routes: Routes) -> Bool {
+// Each visit stands for a path that a viewer could take.
+spec fn are_real(queue: [Visit], paths: Paths) -> Bool {
   every visit in queue {
-    visit.screen < routes.whole.screens.size
-      and routes.kept.has(visit.landing.survivor)
-      and routes.joins(visit.screen, visit.landing.survivor, visit.landing.clicks)
+    visit.screen < paths.whole.screens.size
+      and paths.kept.has(visit.landing.survivor)
+      and paths.joins(visit.screen, visit.landing.survivor, visit.landing.clicks)
   }
 }
 
@@ -70,34 +70,34 @@ spec fn are_passed_on(queue: [Visit], done: Int, sources: [List<Size>], found: [
 }
 
 proof fn search_is_exact(
-  routes: Routes,
+  paths: Paths,
   sources: [List<Size>],
   queue: [Visit],
   found: [Nearest],
   screen: Size,
   from: Size,
 ) {
-  require found.size == sources.size, screen < found.size, are_sources(sources, routes)
-  require starts_at_survivors(queue, routes.kept), are_real(queue, routes)
+  require found.size == sources.size, screen < found.size, are_sources(sources, paths)
+  require starts_at_survivors(queue, paths.kept), are_real(queue, paths)
   require are_queued(found, queue), are_passed_on(queue, queue.size, sources, found)
-  claim routes.kept.has(screen)
-    or routes.is_detour(screen, from, found[screen].other_than(from)?.survivor)
+  claim paths.kept.has(screen)
+    or paths.is_detour(screen, from, found[screen].other_than(from)?.survivor)
 
-  if not routes.kept.has(screen) {
+  if not paths.kept.has(screen) {
     prove every other: Size {
       every clicks: Size {
-        if other != from and routes.joins(screen, other, clicks) {
+        if other != from and paths.joins(screen, other, clicks) {
           found[screen].other_than(from) is some(best) and best.is_as_near_as(other, clicks)
         }
       }
     } by {
-      no_route_is_nearer(routes, sources, queue, found, screen, from, other, clicks)
+      no_path_is_nearer(paths, sources, queue, found, screen, from, other, clicks)
     }
   }
 }
 
-proof fn no_route_is_nearer(
-  routes: Routes,
+proof fn no_path_is_nearer(
+  paths: Paths,
   sources: [List<Size>],
   queue: [Visit],
   found: [Nearest],
@@ -106,21 +106,21 @@ proof fn no_route_is_nearer(
   other: Size,
   clicks: Size,
 ) {
-  require found.size == sources.size, screen < found.size, are_sources(sources, routes)
-  require starts_at_survivors(queue, routes.kept)
+  require found.size == sources.size, screen < found.size, are_sources(sources, paths)
+  require starts_at_survivors(queue, paths.kept)
   require are_queued(found, queue), are_passed_on(queue, queue.size, sources, found)
-  require not routes.kept.has(screen), other != from, routes.joins(screen, other, clicks)
+  require not paths.kept.has(screen), other != from, paths.joins(screen, other, clicks)
   claim found[screen].other_than(from) is some(best) and best.is_as_near_as(other, clicks)
   decreases clicks
 
-  // The route's second screen has as near a landing, which was passed on to this one.
-  prove every to in 0..routes.whole.screens.size {
-    if routes.whole.leads_by(routes.role, screen, to) and routes.joins(to, other, clicks - 1) {
+  // The path's second screen has as near a landing, which was passed on to this one.
+  prove every to in 0..paths.whole.screens.size {
+    if paths.whole.leads_by(paths.role, screen, to) and paths.joins(to, other, clicks - 1) {
       found[screen].other_than(from) is some(best) and best.is_as_near_as(other, clicks)
     }
   } by {
-    if not routes.kept.has(to) {
-      no_route_is_nearer(routes, sources, queue, found, to, from, other, clicks - 1)
+    if not paths.kept.has(to) {
+      no_path_is_nearer(paths, sources, queue, found, to, from, other, clicks - 1)
     }
   }
 }
