@@ -1,26 +1,17 @@
-// Removes the screens of some features from a tour, or refuses to.
+// Removes the screens that are cut or dropped from a tour, or refuses to.
 part proofs/cut
 
 import ./detours { Detours, Paths }
+import ./request { Refusal, Request, is_banned }
 import ./tour { Button, Screen, Tour, start }
 
 // The tour that's left. Its screen `n` was screen `kept[n]` of the whole tour.
 pub data Cut { tour: Tour, kept: List<Size> } where kept.size == tour.screens.size
 
-// Each case has the names of the features or the screens that are at fault.
-pub type Refusal =
-  | unknown_features(List<Text>)
-  | removes_required(List<Text>)
-  | strands_required(List<Text>)
-
-pub spec fn is_banned(screen: Screen, features: [Text]) -> Bool {
-  any feature in screen.features { features.has(feature) }
-}
-
 // Whether `kept` has each screen that isn't banned, once and in order, and no others.
-pub spec fn are_survivors(kept: [Size], whole: Tour, features: [Text]) -> Bool {
+pub spec fn are_survivors(kept: [Size], whole: Tour, request: Request) -> Bool {
   whole.is_selection(kept)
-    and every was, screen in whole.screens { kept.has(was) == (not is_banned(screen, features)) }
+    and every was, screen in whole.screens { kept.has(was) == (not is_banned(screen, request)) }
 }
 
 // Whether a screen is as it was, except that a button to a removed screen has no label, and is
@@ -59,8 +50,8 @@ pub spec fn takes_detour(now: Button, was: Button, from: Size, paths: Paths) -> 
 }
 
 // Whether the cut leaves just the screens and the buttons that it should.
-pub spec fn Cut.is_exact(self, whole: Tour, features: [Text]) -> Bool {
-  are_survivors(@kept, whole, features) and every now, was in @kept {
+pub spec fn Cut.is_exact(self, whole: Tour, request: Request) -> Bool {
+  are_survivors(@kept, whole, request) and every now, was in @kept {
     is_rerouted(@tour.screens[now], whole.screens[was], @kept)
       and takes_detours(@tour.screens[now], whole, was, @kept)
   }
@@ -91,67 +82,37 @@ pub spec fn Cut.reveals_nothing(self, whole: Tour) -> Bool {
   }
 }
 
-pub spec fn are_known(features: [Text], whole: Tour) -> Bool {
-  every feature in features {
-    any screen in whole.screens {
-      any own in screen.features { own == feature }
-    }
+// Whether there's no reason to refuse the request.
+pub spec fn is_fair(whole: Tour, request: Request) -> Bool {
+  request.suits(whole) and any left: Cut {
+    left.is_exact(whole, request) and left.strands_nothing(whole)
   }
 }
 
-// Whether there's no reason to refuse a cut of these features.
-pub spec fn is_fair(whole: Tour, features: [Text]) -> Bool {
-  are_known(features, whole) and any left: Cut {
-    left.is_exact(whole, features) and left.strands_nothing(whole)
-  }
-}
-
-pub fn apply(whole: Tour, features: [Text]) -> Cut {
-  claim succeeds == is_fair(whole, features)
-  claim if succeeds { result.is_exact(whole, features) }
+pub fn apply(whole: Tour, request: Request) -> Cut {
+  claim succeeds == is_fair(whole, request)
+  claim if succeeds { result.is_exact(whole, request) }
   claim if succeeds { result.strands_nothing(whole) }
   claim if succeeds {
     result.breaks_no_click(whole) and result.reveals_nothing(whole)
   }
 
-  // A misspelled name would otherwise leave the feature in the client's demo.
-  unknown =
-    features.filter(feature => not whole.screens.any(screen => belongs_to(screen, [feature])))
-  if not unknown.is_empty() { fail Refusal.unknown_features(unknown) }
-
-  lost = whole.indexes_where(index => {
-    (index == start or whole.screens[index].is_required)
-      and belongs_to(whole.screens[index], features)
-  })
-
-  prove if lost.first() is some(index) {
-    (index == start or whole.screens[index].is_required)
-      and is_banned(whole.screens[index], features)
-  }
-
-  if not lost.is_empty() { fail Refusal.removes_required(whole.names(lost)) }
-
-  kept = whole.indexes_where(index => not belongs_to(whole.screens[index], features))
+  request.check(whole)
+  kept = whole.indexes_where(index => not request.bans(whole.screens[index]))
   made = Cut { tour: with_only(whole, kept), kept }
-  prove made.is_exact(whole, features)
+  prove made.is_exact(whole, request)
   prove every other: Cut {
-    if other.is_exact(whole, features) { other == made }
+    if other.is_exact(whole, request) { other == made }
   } by {
-    exact_cut_is_unique(other, made, whole, features)
+    exact_cut_is_unique(other, made, whole, request)
   }
 
   stranded = made.tour.unreachable().filter(index => made.tour.screens[index].is_required)
   if not stranded.is_empty() { fail Refusal.strands_required(made.tour.names(stranded)) }
 
   prove made.strands_nothing(whole)
-  proof exact_cut_is_harmless(made, whole, features)
+  proof exact_cut_is_harmless(made, whole, request)
   made
-}
-
-fn belongs_to(screen: Screen, features: [Text]) -> Bool {
-  claim result == is_banned(screen, features)
-
-  screen.features.any(feature => features.has(feature))
 }
 
 fn with_only(whole: Tour, kept: [Size]) -> Tour {

@@ -1,10 +1,12 @@
 import ./outlines { outline }
 
-fn left_of(lines: [Str], features: [Text]) -> Tour { apply(outline(lines), features).tour }
+fn left_of(lines: [Str], features: [Text], drops: [Text] = []) -> Tour {
+  apply(outline(lines), Request { features, drops }).tour
+}
 
 test "next and back skip removed screens, a link is disabled, and the rest are renumbered" {
   whole = outline(["a >x @x @c", "x #x <a >y", "y #y #ok <x >b", "b #ok <y >c", "c <b > ending"])
-  expect apply(whole, ["x", "y"])
+  expect apply(whole, Request { features: ["x", "y"] })
     == Cut { tour: outline(["a >b~ @~ @c", "b #ok <a~ >c", "c <b > ending"]), kept: [0, 3, 4] }
 }
 
@@ -47,6 +49,23 @@ test "a detour takes one branch of a fork, so a required screen on the other is 
     == outline(["a >b~", "b required", "c"])
 }
 
+test "a dropped screen goes as if it were cut, and may be cut too, or dropped twice" {
+  whole: [Str] = ["a >x @y", "x #x <a >y", "y <x >b", "b <y ending"]
+  drops: List<Text> = each(["y"], ["y", "y"], ["y", "x"])
+  expect left_of(whole, ["x"], drops) == outline(["a >b~ @~", "b <a~ ending"])
+}
+
+test "a drop takes one screen, and leaves the rest of its feature" {
+  expect left_of(["a >x", "x #x >y", "y #x"], [], ["x"]) == outline(["a >y~", "y #x"])
+}
+
+test "a drop is refused if it names no screen, or removes or strands one that's needed" {
+  whole: [Str] = ["a >b", "b #x @c", "c required"]
+  expect left_of(whole, [], ["x", "b", "B", "x"]) fails :unknown_screens(["B", "x"])
+  expect left_of(whole, [], ["c", "a"]) fails :removes_required(["a", "c"])
+  expect left_of(whole, [], ["b"]) fails :strands_required(["c"])
+}
+
 type Place = Int where 0 <= it < 5
 
 // This decides what's fair from the whole tour alone, without the detours that the claims use.
@@ -74,8 +93,8 @@ test "a cut is made whenever a viewer can still click through to the required sc
 
   whole = outline(lines.map(line => line[..]))
   if visited.has(required) {
-    expect apply(whole, ["x"]).kept.has(required)
+    expect apply(whole, Request { features: ["x"] }).kept.has(required)
   } else {
-    expect apply(whole, ["x"]) fails :strands_required(["{required}"])
+    expect apply(whole, Request { features: ["x"] }) fails :strands_required(["{required}"])
   }
 }

@@ -8,6 +8,7 @@ import ./picture { Picture }
 import ./ppm
 import ./recording
 import ./report
+import ./request { Request }
 import ./trim
 
 // Nothing is written until the output is known to be none of the files that were read.
@@ -35,24 +36,35 @@ const null_device: Path = "/dev/null"
 data Options { command: Command }
 
 type Command =
-  | trim(demo: cli.File, Trim)  // write a copy of a demo without some features
+  | trim(demo: cli.File, Trim)  // write a copy of a demo without some features or screens
   | show(demo: cli.File)  // list a demo's screens, buttons and dead ends
   | draw(demo: cli.File, screen: Text, Output)  // write one screen as a PPM picture
   | pack(folder: cli.File, Output)  // make a demo from a folder's tour.json and pictures
 
 data Trim {
-  features: Features,  // remove the screens of this feature
-  out: cli.File,       // the demo to write
+  features: List<Text>,  // remove the screens of this feature
+  drops: List<Text>,     // remove this screen
+  out: cli.File,         // the demo to write
 }
 
-type Features = List<Text> where not it.is_empty(), "has to name at least one feature"
+fn Trim.request(self) -> Request {
+  if @features.is_empty() and @drops.is_empty() {
+    fail Failure.bad_input("trim needs at least one --cut or --drop")
+  }
+
+  Request { features: @features, drops: @drops }
+}
 
 data Output {
   out: cli.File,  // the file to write
 }
 
 Options is cli.Cli { command as "COMMAND" }
-Trim is cli.Cli { features as "-c --cut FEATURE", out as "-o --out" }
+
+Trim is cli.Cli {
+  features as "-c --cut FEATURE", drops as "--drop SCREEN", out as "-o --out"
+}
+
 Output is cli.Cli { out as "-o --out" }
 
 // Each case holds the message for the user.
@@ -77,7 +89,7 @@ fn report_error(exit_code: u8, message: Str) -> u8 {
 
 fn run(command: Command) {
   match command {
-    :trim(source, options) => trim_file(source.path(), options.features, options.out.path())
+    :trim(source, options) => trim_file(source.path(), options.request(), options.out.path())
     :show(source) => show(source.path())
     :draw(source, screen, output) => draw(source.path(), screen, output.out.path())
     :pack(folder, output) => pack(folder.path(), output.out.path())
@@ -98,13 +110,13 @@ spec fn has_warned_of_saved_demo() -> Bool {
   }
 }
 
-fn trim_file(source: Path, features: [Text], out: Path) {
+fn trim_file(source: Path, request: Request, out: Path) {
   // All that's saved is a faithful trim of the demo that was read.
   claim before io.save(_, saved, _) {
     any io.read(path, _) returned contents {
       any trim.without(_, _) returned left {
         identical(path, source)
-          and left.is_faithful(demo.decode(contents), features)
+          and left.is_faithful(demo.decode(contents), request)
           and saved == demo.encode(left.demo)
       }
     }
@@ -120,7 +132,7 @@ fn trim_file(source: Path, features: [Text], out: Path) {
       any trim.without(_, _) returned left {
         any report.parts_shown(_, _) returned text {
           identical(path, source)
-            and left.is_faithful(demo.decode(contents), features)
+            and left.is_faithful(demo.decode(contents), request)
             and report.lists_glimpses(text, demo.decode(contents), left.kept)
             and printed.contains(text)
         }
@@ -131,14 +143,14 @@ fn trim_file(source: Path, features: [Text], out: Path) {
   // Only an unfair cut is refused, and then nothing is written.
   claim if fails Failure.refused(_) {
     io.save never called and any io.read(path, _) returned contents {
-      identical(path, source) and not cut.is_fair(demo.decode(contents).tour, features)
+      identical(path, source) and not cut.is_fair(demo.decode(contents).tour, request)
     }
   }
 
   check_apart_from_report(out)
   original = read_apart_from(source, out)
   whole = decode(original, source)
-  trimmed = trim.without(whole, features) catch e { fail Failure.refused(report.refusal(e)) }
+  trimmed = trim.without(whole, request) catch e { fail Failure.refused(report.refusal(e)) }
   file = demo.encode(trimmed.demo)
   save(out, file)
   print(
@@ -173,8 +185,7 @@ fn draw(source: Path, name: Str, out: Path) {
   claim if succeeds { io.save(out, _, _) returned _ }
 
   shown = decode(read_apart_from(source, out), source)
-  index = shown.tour.screens.find_where(screen => screen.name == name)
-    else fail Failure.bad_input("no screen is named \"{name}\"")
+  index = shown.tour.index_of(name) else fail Failure.bad_input("no screen is named \"{name}\"")
   save(out, ppm.encode(shown.film.draw()[index]))
 }
 

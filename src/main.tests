@@ -241,6 +241,26 @@ test "the client's demo is the same whatever the buttons to a removed screen sai
   })
 }
 
+test "dropping a feature's screen is the same as cutting the feature" with scenarios {
+  options: Str =
+    each("--drop billing", "--drop billing --drop billing", "--drop billing -c billing")
+  with_demo(() => {
+    by_feature = run_command("trim whole.demo --cut billing -o first.demo")
+    expect run_command("trim whole.demo {options} -o second.demo") == by_feature
+    expect bytes_of("first.demo") == bytes_of("second.demo")
+  })
+}
+
+test "a refused drop names the screen, and writes nothing" with scenarios {
+  with_demo(() => {
+    expect run_command("trim whole.demo --drop hepl -o x")
+      == failed(1, "refused: no screen has these names: hepl")
+    expect run_command("trim whole.demo --drop done --drop home -o x")
+      == failed(1, "refused: the cut would remove these required screens: home, done")
+    expect read_file_bytes("x") is none
+  })
+}
+
 test "a refused cut leaves the output as it was" with scenarios {
   with_demo(() => {
     write_file("client.demo", "earlier")
@@ -252,7 +272,8 @@ test "a refused cut leaves the output as it was" with scenarios {
     expect run_command("pack crm -o whole.demo").exit_code == 0
     expect run_command("trim whole.demo -c x -o client.demo")
       == failed(1, "refused: the cut would remove these required screens: done")
-    expect run_command("trim whole.demo -o client.demo").exit_code == 2
+    expect run_command("trim whole.demo -o client.demo")
+      == failed(2, "trim needs at least one --cut or --drop")
     expect read_file("client.demo") == "earlier"
   })
 }

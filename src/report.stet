@@ -1,9 +1,9 @@
 // What the commands print.
 import printf
-import ./cut { Refusal }
 import ./demo { Demo }
 import ./film { Frame }
 import ./glimpses { Glimpse }
+import ./request { Refusal }
 import ./tour { Button, Screen, Tour }
 import ./trim { Trimmed }
 
@@ -32,6 +32,7 @@ pub fn contents(shown: Demo) -> Text {
 pub fn refusal(reason: Refusal) -> Text {
   (problem, names) = match reason {
     :unknown_features(names) => ("no screen has these features", names)
+    :unknown_screens(names) => ("no screen has these names", names)
     :removes_required(names) => ("the cut would remove these required screens", names)
     :strands_required(names) =>
       ("after the cut, nothing would lead to these required screens", names)

@@ -1,6 +1,7 @@
 import random
 import ./film { Film }
 import ./outlines { outline }
+import ./request { Request }
 import ./sketches { sketch }
 
 test "the warnings name each dead end and each screen that can't be reached, in order" {
@@ -58,7 +59,8 @@ fn reported_parts(pages: [Page]) -> List<Text> {
     film: Film.of(pictures[0].dimensions, pictures),
   }
 
-  printed = edits(whole, trim.without(whole, ["x"])).lines().map(line => Text(line))
+  printed =
+    edits(whole, trim.without(whole, Request { features: ["x"] })).lines().map(line => Text(line))
   rest = printed[1 + pages.count(page => page.is_removed)..]
   copy rest[..rest.find_where(line => line.starts_with("Rebuilt screens")) else rest.size]
 }

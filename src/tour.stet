@@ -168,6 +168,10 @@ pub fn Tour.indexes_where(self, passes: fn(Size) -> Bool) -> List<Size> {
   indexes
 }
 
+pub fn Tour.index_of(self, name: Str) -> Size? {
+  @screens.find_where(screen => screen.name == name)
+}
+
 pub fn Tour.names(self, indexes: [Size]) -> List<Text> {
   indexes.map(index => @screens[index].name)
 }

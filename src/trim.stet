@@ -1,15 +1,16 @@
 // Cuts features out of a whole demo: its screens, its buttons and its pixels.
 import ./cut
 import ./demo { Demo }
+import ./request { Request }
 
 // Screen `n` of the trimmed demo was screen `kept[n]` of the whole one.
 pub data Trimmed { demo: Demo, kept: List<Size> }
 
-// All that a client's demo has to be, given the whole one and the features that were cut.
-pub spec fn Trimmed.is_faithful(self, whole: Demo, features: [Text]) -> Bool {
+// All that a client's demo has to be, given the whole one and what was asked.
+pub spec fn Trimmed.is_faithful(self, whole: Demo, request: Request) -> Bool {
   if @demo.tour.screens.size != @kept.size { return false }
   left = cut.Cut { tour: @demo.tour, kept: @kept }
-  left.is_exact(whole.tour, features)
+  left.is_exact(whole.tour, request)
     and left.strands_nothing(whole.tour)
     and left.breaks_no_click(whole.tour)
     and left.reveals_nothing(whole.tour)
@@ -24,11 +25,11 @@ pub spec fn Trimmed.is_faithful(self, whole: Demo, features: [Text]) -> Bool {
     }
 }
 
-pub fn without(whole: Demo, features: [Text]) -> Trimmed {
-  claim succeeds == cut.is_fair(whole.tour, features)
-  claim if succeeds { result.is_faithful(whole, features) }
+pub fn without(whole: Demo, request: Request) -> Trimmed {
+  claim succeeds == cut.is_fair(whole.tour, request)
+  claim if succeeds { result.is_faithful(whole, request) }
   claim if succeeds and whole.tour.has_distinct_names() { result.demo.tour.has_distinct_names() }
 
-  left = cut.apply(whole.tour, features)
+  left = cut.apply(whole.tour, request)
   Trimmed { demo: Demo { tour: left.tour, film: whole.film.keep(left.kept) }, kept: left.kept }
 }

@@ -2,8 +2,8 @@
 part of cut
 
 // The rules leave no choice, so a refusal can't be the fault of a poor one.
-proof fn exact_cut_is_unique(a: Cut, b: Cut, whole: Tour, features: [Text]) {
-  require a.is_exact(whole, features), b.is_exact(whole, features)
+proof fn exact_cut_is_unique(a: Cut, b: Cut, whole: Tour, request: Request) {
+  require a.is_exact(whole, request), b.is_exact(whole, request)
   claim a == b
 
   selection_is_unique(whole, a.kept, b.kept)
@@ -18,8 +18,8 @@ proof fn selection_is_unique(whole: Tour, a: [Size], b: [Size]) {
   if a.size > 0 { selection_is_unique(whole, a[..a.size - 1], b[..b.size - 1]) }
 }
 
-proof fn exact_cut_is_harmless(left: Cut, whole: Tour, features: [Text]) {
-  require left.is_exact(whole, features), left.kept[start] == start
+proof fn exact_cut_is_harmless(left: Cut, whole: Tour, request: Request) {
+  require left.is_exact(whole, request), left.kept[start] == start
   claim left.breaks_no_click(whole)
   claim left.reveals_nothing(whole)
 
@@ -28,12 +28,12 @@ proof fn exact_cut_is_harmless(left: Cut, whole: Tour, features: [Text]) {
       if left.tour.reaches_within(now, clicks.count) { whole.can_reach(was) }
     }
   } by {
-    reached_was_reachable(left, whole, features, now, clicks.count)
+    reached_was_reachable(left, whole, request, now, clicks.count)
   }
 }
 
-proof fn reached_was_reachable(left: Cut, whole: Tour, features: [Text], now: Size, clicks: Int) {
-  require left.is_exact(whole, features), left.kept[start] == start, now < left.kept.size
+proof fn reached_was_reachable(left: Cut, whole: Tour, request: Request, now: Size, clicks: Int) {
+  require left.is_exact(whole, request), left.kept[start] == start, now < left.kept.size
   claim if left.tour.reaches_within(now, clicks) { whole.can_reach(left.kept[now]) }
   decreases clicks
 
@@ -43,14 +43,14 @@ proof fn reached_was_reachable(left: Cut, whole: Tour, features: [Text], now: Si
         whole.can_reach(left.kept[now])
       }
     } by {
-      reached_was_reachable(left, whole, features, from, clicks - 1)
-      click_had_a_path(left, whole, features, from, now)
+      reached_was_reachable(left, whole, request, from, clicks - 1)
+      click_had_a_path(left, whole, request, from, now)
     }
   }
 }
 
-proof fn click_had_a_path(left: Cut, whole: Tour, features: [Text], from: Size, to: Size) {
-  require left.is_exact(whole, features), from < left.kept.size, to < left.kept.size
+proof fn click_had_a_path(left: Cut, whole: Tour, request: Request, from: Size, to: Size) {
+  require left.is_exact(whole, request), from < left.kept.size, to < left.kept.size
   require left.tour.leads(from, to), whole.can_reach(left.kept[from])
   claim whole.can_reach(left.kept[to])
 
