@@ -29,31 +29,45 @@ pub spec fn is_retargeted(now: Button, was: Button, kept: [Size]) -> Bool {
     none => not (was.target is some(before) and kept.has(before))
     some(target) => target < kept.size
       and was.target is some(before)
-      and (kept[target] == before or (not kept.has(before) and was.role is not :link))
+      and (kept[target] == before or not kept.has(before))
   }
 }
 
-// Whether each next or back button of screen `from` that led to a removed screen takes its detour.
-pub spec fn takes_detours(now: Screen, whole: Tour, from: Size, kept: [Size]) -> Bool {
+// Whether each button of screen `from` that led to a removed screen now leads where it should.
+pub spec fn are_redirected(
+  now: Screen,
+  whole: Tour,
+  request: Request,
+  from: Size,
+  kept: [Size],
+) -> Bool {
   from < whole.screens.size and every i, was in whole.screens[from].buttons {
     i < now.buttons.size
-      and takes_detour(now.buttons[i], was, from, Paths { whole, kept, role: was.role })
+      and is_redirected(now.buttons[i], was, from, request, Paths { whole, kept, role: was.role })
   }
 }
 
-pub spec fn takes_detour(now: Button, was: Button, from: Size, paths: Paths) -> Bool {
+// A route comes first. Without one, a link is disabled, and any other button takes its detour.
+pub spec fn is_redirected(
+  now: Button,
+  was: Button,
+  from: Size,
+  request: Request,
+  paths: Paths,
+) -> Bool {
   before = was.target else return true
-  was.role is :link or paths.kept.has(before) or match now.target {
-    none => paths.is_detour(before, from, none)
-    some(target) => target < paths.kept.size and paths.is_detour(before, from, paths.kept[target])
-  }
+  if paths.kept.has(before) { return true }
+  if now.target is some(target) and target >= paths.kept.size { return false }
+  after: Size? = if now.target is some(target) { paths.kept[target] } else { none }
+  if request.destination(paths.whole, before) is some(to) and to != from { return after == to }
+  if was.role is :link { after is none } else { paths.is_detour(before, from, after) }
 }
 
 // Whether the cut leaves just the screens and the buttons that it should.
 pub spec fn Cut.is_exact(self, whole: Tour, request: Request) -> Bool {
   are_survivors(@kept, whole, request) and every now, was in @kept {
     is_rerouted(@tour.screens[now], whole.screens[was], @kept)
-      and takes_detours(@tour.screens[now], whole, was, @kept)
+      and are_redirected(@tour.screens[now], whole, request, was, @kept)
   }
 }
 
@@ -90,6 +104,7 @@ pub spec fn is_fair(whole: Tour, request: Request) -> Bool {
 }
 
 pub fn apply(whole: Tour, request: Request) -> Cut {
+  proved require whole.has_distinct_names()
   claim succeeds == is_fair(whole, request)
   claim if succeeds { result.is_exact(whole, request) }
   claim if succeeds { result.strands_nothing(whole) }
@@ -99,7 +114,7 @@ pub fn apply(whole: Tour, request: Request) -> Cut {
 
   request.check(whole)
   kept = whole.indexes_where(index => not request.bans(whole.screens[index]))
-  made = Cut { tour: with_only(whole, kept), kept }
+  made = Cut { tour: with_only(whole, request, kept), kept }
   prove made.is_exact(whole, request)
   prove every other: Cut {
     if other.is_exact(whole, request) { other == made }
@@ -115,33 +130,51 @@ pub fn apply(whole: Tour, request: Request) -> Cut {
   made
 }
 
-fn with_only(whole: Tour, kept: [Size]) -> Tour {
+fn with_only(whole: Tour, request: Request, kept: [Size]) -> Tour {
   require kept.size > 0 and every was in kept { was < whole.screens.size }
   proved require whole.is_selection(kept)
   claim result.screens.size == kept.size
   claim every now, was in kept { is_rerouted(result.screens[now], whole.screens[was], kept) }
-  claim every now, was in kept { takes_detours(result.screens[now], whole, was, kept) }
+  claim every now, was in kept {
+    are_redirected(result.screens[now], whole, request, was, kept)
+  }
 
+  destinations = request.destinations(whole)
   detours = Detours.new(whole, kept)
   positions = positions_in(kept)
   screens = kept.map(was => {
     screen = whole.screens[was]
     Screen {
       ..screen,
-      buttons: screen.buttons.map(button => retargeted(button, was, positions, detours)),
+      buttons: screen.buttons.map(
+        button => retargeted(button, was, positions, destinations, detours)
+      ),
     }
   })
 
   Tour { screens }
 }
 
-fn retargeted(button: Button, from: Size, positions: Map<Size, Size>, detours: Detours) -> Button {
+fn retargeted(
+  button: Button,
+  from: Size,
+  positions: Map<Size, Size>,
+  destinations: [Size?],
+  detours: Detours,
+) -> Button {
   before = button.target else return button
   if positions.get(before) is some(target) { return Button { ..button, target } }
 
-  // The label would tell the client what was cut.
-  after = detours.around(before, from, button.role)
+  routed = destinations[before]
+  after = if routed is some(to) and to != from {
+    routed
+  } else {
+    detours.around(before, from, button.role)
+  }
+
   target = if after is some(survivor) { positions.get(survivor) } else { none }
+
+  // The label would tell the client what was cut.
   Button { ..button, label: "", target }
 }
 

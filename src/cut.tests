@@ -66,6 +66,44 @@ test "a drop is refused if it names no screen, or removes or strands one that's 
   expect left_of(whole, [], ["b"]) fails :strands_required(["c"])
 }
 
+// Cuts the feature x.
+fn routed(lines: [Str], routes: [(Text, Text)], drops: [Text] = []) -> Tour {
+  named = routes.map(((from, to)) => request.Route { from, to })
+  apply(outline(lines), Request { features: ["x"], drops, routes: named }).tour
+}
+
+test "a route takes each button that led to its screen, of any role and even if it's covered" {
+  expect routed(["a @x^ >x <x @x @b", "x #x >b", "b >c @x", "c"], [("x", "c"), ("x", "c")])
+    == outline(["a @c~^ >c~ <c~ @c~ @b", "b >c @c~", "c"])
+}
+
+test "the buttons of the screen that a route leads to follow the old rules" {
+  expect routed(["a >x", "x #x <a >b", "b <x >x @x"], [("x", "b")])
+    == outline(["a >b~", "b <a~ >~ @~"])
+}
+
+test "a button that only passes through a routed screen follows the old rules" {
+  expect routed(["a >y @x @c", "y >x", "x #x >b", "b", "c"], [("x", "c")], ["y"])
+    == outline(["a >b~ @c~ @c", "b", "c"])
+}
+
+test "a route can save a cut, or get it refused" {
+  expect routed(["a >x", "x #x @b", "b required"], [("x", "b")]) == outline(["a >b~", "b required"])
+  expect routed(["a >x @c", "x #x >b", "b required", "c"], [("x", "c")]) fails :strands_required([
+    "b",
+  ])
+}
+
+test "a route is refused unless it leads from a removed screen to one survivor that was in reach" {
+  whole: [Str] = ["a >x @y @b @draft^ @c", "x #x", "y", "b", "c", "draft"]
+  expect routed(whole, [("z", "a"), ("x", "d"), ("y", "d")]) fails :unknown_screens(["d", "z"])
+  expect routed(whole, [("b", "a"), ("y", "y")]) fails :routes_from_survivors(["y", "b"])
+  expect routed(whole, [("x", "y"), ("y", "x")], ["y"]) fails :routes_to_removed(["x", "y"])
+  expect routed(whole, [("x", "x")]) fails :routes_to_removed(["x"])
+  expect routed(whole, [("x", "draft")]) fails :routes_to_unreachable(["draft"])
+  expect routed(whole, [("x", "b"), ("y", "a"), ("x", "c")], ["y"]) fails :routes_disagree(["x"])
+}
+
 type Place = Int where 0 <= it < 5
 
 // This decides what's fair from the whole tour alone, without the detours that the claims use.

@@ -8,7 +8,7 @@ import ./picture { Picture }
 import ./ppm
 import ./recording
 import ./report
-import ./request { Request }
+import ./request { Request, Route }
 import ./trim
 
 // Nothing is written until the output is known to be none of the files that were read.
@@ -44,6 +44,7 @@ type Command =
 data Trim {
   features: List<Text>,  // remove the screens of this feature
   drops: List<Text>,     // remove this screen
+  routes: List<Text>,    // send the buttons that led to a removed screen to another
   out: cli.File,         // the demo to write
 }
 
@@ -52,7 +53,12 @@ fn Trim.request(self) -> Request {
     fail Failure.bad_input("trim needs at least one --cut or --drop")
   }
 
-  Request { features: @features, drops: @drops }
+  routes = @routes.map(route => {
+    (from, rest) = route.cut('=')
+    Route { from, to: rest else fail Failure.bad_input("--route takes OLD=NEW") }
+  })
+
+  Request { features: @features, drops: @drops, routes }
 }
 
 data Output {
@@ -62,7 +68,10 @@ data Output {
 Options is cli.Cli { command as "COMMAND" }
 
 Trim is cli.Cli {
-  features as "-c --cut FEATURE", drops as "--drop SCREEN", out as "-o --out"
+  features as "-c --cut FEATURE",
+  drops as "--drop SCREEN",
+  routes as "--route OLD=NEW",
+  out as "-o --out"
 }
 
 Output is cli.Cli { out as "-o --out" }

@@ -261,6 +261,50 @@ test "a refused drop names the screen, and writes nothing" with scenarios {
   })
 }
 
+test "a route is listed with the redirected buttons, and can save a cut" with scenarios {
+  with_demo(() => {
+    result = run_command("trim whole.demo -c billing -c plans --route billing=done -o client.demo")
+    expect result.stdout.lines()[1..] == [
+      "Removed screens (2):",
+      "  billing",
+      "  plans",
+      "Redirected buttons (2):",
+      `  home: next "Next" led to billing, now to done`,
+      `  help: link "Pay" led to billing, now to done`,
+      "No dead ends.",
+    ]
+    expect not bytes_of("client.demo").contains("Pay")
+  })
+}
+
+test "a refused route names the screen, and writes nothing" with scenarios {
+  (routes, problem) = each(
+    ("billing=hepl", "no screen has these names: hepl"),
+    ("billing=help=home", "no screen has these names: help=home"),
+    ("billing=", "no screen has these names: "),
+    ("=home", "no screen has these names: "),
+    ("help=home", "these screens are routed, but neither cut nor dropped: help"),
+    ("billing=billing", "a route leads to these screens, which are cut or dropped: billing"),
+    (
+      "billing=help --route billing=plans",
+      "these screens are routed to more than one place: billing",
+    ),
+  )
+  with_demo(() => {
+    expect run_command("trim whole.demo -c billing --route {routes} -o x")
+      == failed(1, "refused: {problem}")
+    expect read_file_bytes("x") is none
+  })
+}
+
+test "a route needs an =, and isn't enough by itself" with scenarios {
+  options: Str = each("-c billing --route billing", "--route billing=home")
+  with_demo(() => {
+    expect run_command("trim whole.demo {options} -o x").exit_code == 2
+    expect read_file_bytes("x") is none
+  })
+}
+
 test "a refused cut leaves the output as it was" with scenarios {
   with_demo(() => {
     write_file("client.demo", "earlier")

@@ -34,6 +34,12 @@ pub fn refusal(reason: Refusal) -> Text {
     :unknown_features(names) => ("no screen has these features", names)
     :unknown_screens(names) => ("no screen has these names", names)
     :removes_required(names) => ("the cut would remove these required screens", names)
+    :routes_from_survivors(names) =>
+      ("these screens are routed, but neither cut nor dropped", names)
+    :routes_to_removed(names) => ("a route leads to these screens, which are cut or dropped", names)
+    :routes_to_unreachable(names) =>
+      ("a route leads to these screens, which couldn't be reached before", names)
+    :routes_disagree(names) => ("these screens are routed to more than one place", names)
     :strands_required(names) =>
       ("after the cut, nothing would lead to these required screens", names)
   }

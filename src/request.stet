@@ -1,10 +1,14 @@
 // What's asked of a trim, and the mistakes in that which show before anything is cut.
 import ./tour { Screen, Tour, start }
 
+// Sends the buttons that led to one screen to another. Both are names.
+pub data Route { from: Text, to: Text }
+
 // Each list may be in any order, and have repeats.
 pub data Request {
   features: List<Text> = [],  // to cut
   drops: List<Text> = [],     // the names of more screens to remove
+  routes: List<Route> = [],
 }
 
 // Each case has the names of the features or the screens that are at fault.
@@ -12,6 +16,10 @@ pub type Refusal =
   | unknown_features(List<Text>)
   | unknown_screens(List<Text>)
   | removes_required(List<Text>)
+  | routes_from_survivors(List<Text>)
+  | routes_to_removed(List<Text>)
+  | routes_to_unreachable(List<Text>)
+  | routes_disagree(List<Text>)
   | strands_required(List<Text>)
 
 // Whether the screen is cut or dropped.
@@ -33,18 +41,33 @@ pub spec fn are_known(features: [Text], whole: Tour) -> Bool {
   }
 }
 
-// Whether all that it names is in the tour, and it spares the start and the required screens.
+// Whether it leads from a banned screen to a survivor that a viewer could already get to.
+pub spec fn Route.suits(self, whole: Tour, request: Request) -> Bool {
+  (any screen in whole.screens { screen.name == @from and is_banned(screen, request) })
+    and any index, screen in whole.screens {
+      screen.name == @to and not is_banned(screen, request) and whole.can_reach(index)
+    }
+}
+
+// Whether all that it names is in the tour, it spares the start and the required screens, and its
+// routes suit the tour and agree.
 pub spec fn Request.suits(self, whole: Tour) -> Bool {
   are_known(@features, whole)
     and (every name in @drops {
       any screen in whole.screens { screen.name == name }
     })
-    and every index, screen in whole.screens {
+    and (every index, screen in whole.screens {
       if index == start or screen.is_required { not is_banned(screen, self) }
+    })
+    and every route in @routes {
+      route.suits(whole, self) and every other in @routes {
+        if other.from == route.from { other.to == route.to }
+      }
     }
 }
 
 pub fn Request.check(self, whole: Tour) {
+  proved require whole.has_distinct_names()
   claim succeeds == @suits(whole)
 
   // A misspelled name would otherwise leave the feature or the screen in the client's demo.
@@ -53,7 +76,8 @@ pub fn Request.check(self, whole: Tour) {
   })
 
   if not unknown.is_empty() { fail Refusal.unknown_features(unknown) }
-  var missing = @drops.filter(name => whole.index_of(name) is none).sorted()
+  named = @drops + @routes.map(route => route.from) + @routes.map(route => route.to)
+  var missing = named.filter(name => whole.index_of(name) is none).sorted()
   missing.dedup()
   if not missing.is_empty() { fail Refusal.unknown_screens(missing) }
 
@@ -62,4 +86,46 @@ pub fn Request.check(self, whole: Tour) {
   })
 
   if not lost.is_empty() { fail Refusal.removes_required(whole.names(lost)) }
+  if not @routes.is_empty() { @check_routes(whole) }
+}
+
+// Screens are named in the tour's order, whatever that of the routes.
+fn Request.check_routes(self, whole: Tour) {
+  (sources, targets) = (@routes.map(route => route.from), @routes.map(route => route.to))
+  kept = whole.screens.filter(screen => sources.has(screen.name) and not @bans(screen))
+  if not kept.is_empty() { fail Refusal.routes_from_survivors(names_of(kept)) }
+
+  removed = whole.screens.filter(screen => targets.has(screen.name) and @bans(screen))
+  if not removed.is_empty() { fail Refusal.routes_to_removed(names_of(removed)) }
+
+  hidden = whole.names(whole.unreachable()).filter(name => targets.has(name))
+  if not hidden.is_empty() { fail Refusal.routes_to_unreachable(hidden) }
+
+  disputed = whole.screens.filter(screen => {
+    first = @route_from(screen.name)
+    @routes.any(route => route.from == screen.name and route != first)
+  })
+
+  if not disputed.is_empty() { fail Refusal.routes_disagree(names_of(disputed)) }
+}
+
+fn names_of(screens: [Screen]) -> List<Text> { screens.map(screen => screen.name) }
+
+fn Request.route_from(self, name: Str) -> Route? {
+  @routes.first_where(route => route.from == name)
+}
+
+// The screen to which a route sends the buttons that led to this one.
+pub spec fn Request.destination(self, whole: Tour, from: Size) -> Size? {
+  source = try whole.screens.get(from)
+  route = try @routes.first_where(route => route.from == source.name)
+  whole.screens.find_where(screen => screen.name == route.to)
+}
+
+// That, for each screen.
+pub fn Request.destinations(self, whole: Tour) -> List<Size?> {
+  claim result.size == whole.screens.size
+  claim every from, to in result { to == @destination(whole, from) }
+
+  whole.screens.map(screen => whole.index_of((try @route_from(screen.name)).to))
 }

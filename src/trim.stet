@@ -26,9 +26,10 @@ pub spec fn Trimmed.is_faithful(self, whole: Demo, request: Request) -> Bool {
 }
 
 pub fn without(whole: Demo, request: Request) -> Trimmed {
+  proved require whole.tour.has_distinct_names()
   claim succeeds == cut.is_fair(whole.tour, request)
   claim if succeeds { result.is_faithful(whole, request) }
-  claim if succeeds and whole.tour.has_distinct_names() { result.demo.tour.has_distinct_names() }
+  claim if succeeds { result.demo.tour.has_distinct_names() }
 
   left = cut.apply(whole.tour, request)
   Trimmed { demo: Demo { tour: left.tour, film: whole.film.keep(left.kept) }, kept: left.kept }
