@@ -164,7 +164,7 @@ fn trim_file(source: Path, request: Request, out: Path) {
   save(out, file)
   print(
     report.savings(whole, original.size, trimmed, file.size)
-      + report.edits(whole, trimmed)
+      + report.edits(whole, request, trimmed)
       + report.warnings(trimmed.demo.tour)
   )
 }

@@ -3,7 +3,7 @@ import printf
 import ./demo { Demo }
 import ./film { Frame }
 import ./glimpses { Glimpse }
-import ./request { Refusal }
+import ./request { Refusal, Request }
 import ./tour { Button, Screen, Tour }
 import ./trim { Trimmed }
 
@@ -53,9 +53,9 @@ pub fn savings(whole: Demo, whole_size: Size, trimmed: Trimmed, trimmed_size: Si
   "Kept {screens}, in {trimmed_size.with_noun("byte")}, {comparison} {whole_size.with_commas()}.\n"
 }
 
-// The screens that a cut removed, those that show parts of them, those that it rebuilt, and the
-// buttons that it changed.
-pub fn edits(whole: Demo, trimmed: Trimmed) -> Text {
+// The screens that a cut removed, those that show parts of them, those that it rebuilt, the buttons
+// that it changed, and the routes that it had no use for.
+pub fn edits(whole: Demo, request: Request, trimmed: Trimmed) -> Text {
   proved require whole.tour.is_selection(trimmed.kept)
   claim any parts_shown(_, _) returned listed_parts {
     result.contains(listed_parts) and lists_glimpses(listed_parts, whole, trimmed.kept)
@@ -90,11 +90,33 @@ pub fn edits(whole: Demo, trimmed: Trimmed) -> Text {
     listing("Rebuilt screens", rebuilt)
       + listing("Redirected buttons", redirected)
       + listing("Disabled buttons", disabled)
+      + listing("Unused routes", unused_routes(before, request, trimmed))
   )
 
   text = removals + parts + repairs
   prove appears_at(text, parts, removals.size)
   text
+}
+
+fn unused_routes(whole: Tour, request: Request, trimmed: Trimmed) -> List<Text> {
+  var unused = request.destinations(whole)
+  for now, was in trimmed.kept {
+    for index, button in trimmed.demo.tour.screens[now].buttons {
+      before = whole.screens[was].buttons[index].target else continue
+      if button.target is some(target) and unused[before] == trimmed.kept[target] {
+        unused[before] = none
+      }
+    }
+  }
+
+  var routes = List<Text>()
+  for from, destination in unused {
+    if destination is some(to) {
+      routes.push("{whole.screens[from].name}={whole.screens[to].name}")
+    }
+  }
+
+  routes
 }
 
 // Whether the text lists just the survivors that share a square with a removed screen.

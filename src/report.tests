@@ -1,7 +1,7 @@
 import random
 import ./film { Film }
 import ./outlines { outline }
-import ./request { Request }
+import ./request { Request, Route }
 import ./sketches { sketch }
 
 test "the warnings name each dead end and each screen that can't be reached, in order" {
@@ -44,6 +44,37 @@ test "a covered button isn't a way out" {
   expect warnings(outline(["a ending @b", "b <a^ @"])) == "Dead ends (1):\n  b: no way out\n"
 }
 
+// What's reported of a tour whose screens are all blank.
+fn edits_of(screens: [Str], request: Request) -> Text {
+  blanks = screens.map(_ => sketch([" ".repeat(8)]))
+  whole = Demo { tour: outline(screens), film: Film.of(blanks[0].dimensions, blanks) }
+  edits(whole, request, trim.without(whole, request))
+}
+
+fn cut_with(routes: [(Text, Text)]) -> Request {
+  Request { features: ["x"], routes: routes.map(((from, to)) => Route { from, to }) }
+}
+
+test "a route that no button takes is listed once, in the order of the screens that are routed" {
+  // The next button only passes through y, and the one button to z is b's own.
+  screens: [Str] = ["a >x", "x #x >y", "z #x", "y #x >b", "b @z"]
+  expect edits_of(screens, cut_with([("y", "b"), ("z", "b"), ("y", "b")])).ends_with("""
+    Redirected buttons (1):
+      a: next "next" led to x, now to b
+    Disabled buttons (1):
+      b: link "link" led to z
+    Unused routes (2):
+      z=b
+      y=b
+
+    """)
+}
+
+test "a route is used even by a covered button, or by one that's out of reach" {
+  screens: [Str] = ["a @x^ @b", "x #x", "y #x", "b", "draft @y"]
+  expect not edits_of(screens, cut_with([("x", "b"), ("y", "b")])).contains("Unused")
+}
+
 // A screen with a byte for each pixel.
 data Page { rows: List<List<u8>>, is_removed: Bool }
 
@@ -59,8 +90,8 @@ fn reported_parts(pages: [Page]) -> List<Text> {
     film: Film.of(pictures[0].dimensions, pictures),
   }
 
-  printed =
-    edits(whole, trim.without(whole, Request { features: ["x"] })).lines().map(line => Text(line))
+  request = Request { features: ["x"] }
+  printed = edits(whole, request, trim.without(whole, request)).lines().map(line => Text(line))
   rest = printed[1 + pages.count(page => page.is_removed)..]
   copy rest[..rest.find_where(line => line.starts_with("Rebuilt screens")) else rest.size]
 }
