@@ -57,26 +57,41 @@ pub spec fn is_redirected(
 ) -> Bool {
   before = was.target else return true
   if paths.kept.has(before) { return true }
-  if now.target is some(target) and target >= paths.kept.size { return false }
-  after: Size? = if now.target is some(target) { paths.kept[target] } else { none }
-  if request.destination(paths.whole, before) is some(to) and to != from { return after == to }
+  after = old_target(now, paths.kept)
+  if request.destination(paths.whole, before) is some(to) and to != from and paths.kept.has(to) {
+    return after == to
+  }
+
   if was.role is :link { after is none } else { paths.is_detour(before, from, after) }
 }
 
-// Whether the cut leaves just the screens and the buttons that it should.
-pub spec fn Cut.is_exact(self, whole: Tour, request: Request) -> Bool {
-  are_survivors(@kept, whole, request) and every now, was in @kept {
+// The screen to which a button of the cut tour leads, as a position in the whole one.
+pub spec fn old_target(button: Button, kept: [Size]) -> Size? {
+  if button.target is some(target) and target < kept.size { kept[target] } else { none }
+}
+
+// Whether the screens that it keeps are in order, and have the buttons that they should.
+pub spec fn Cut.is_rewired(self, whole: Tour, request: Request) -> Bool {
+  whole.is_selection(@kept) and every now, was in @kept {
     is_rerouted(@tour.screens[now], whole.screens[was], @kept)
       and are_redirected(@tour.screens[now], whole, request, was, @kept)
   }
 }
 
+// Whether the cut leaves just the screens and the buttons that it should, before any pruning.
+pub spec fn Cut.is_exact(self, whole: Tour, request: Request) -> Bool {
+  are_survivors(@kept, whole, request) and @is_rewired(whole, request)
+}
+
+// Whether a viewer of the cut tour can get to this screen of the whole one.
+pub spec fn Cut.reaches(self, was: Int) -> Bool {
+  any now in 0..@kept.size { @kept[now] == was and @tour.can_reach(now) }
+}
+
 // Whether the start is still the start, and a viewer can get from it to every required screen.
 pub spec fn Cut.strands_nothing(self, whole: Tour) -> Bool {
   @kept[start] == start and every was, screen in whole.screens {
-    if screen.is_required {
-      any now in 0..@kept.size { @kept[now] == was and @tour.can_reach(now) }
-    }
+    if screen.is_required { @reaches(was) }
   }
 }
 
@@ -103,6 +118,7 @@ pub spec fn is_fair(whole: Tour, request: Request) -> Bool {
   }
 }
 
+// Leaves any pruning to the caller, as that has no bearing on a refusal.
 pub fn apply(whole: Tour, request: Request) -> Cut {
   proved require whole.has_distinct_names()
   claim succeeds == is_fair(whole, request)
@@ -130,7 +146,7 @@ pub fn apply(whole: Tour, request: Request) -> Cut {
   made
 }
 
-fn with_only(whole: Tour, request: Request, kept: [Size]) -> Tour {
+pub fn with_only(whole: Tour, request: Request, kept: [Size]) -> Tour {
   require kept.size > 0 and every was in kept { was < whole.screens.size }
   proved require whole.is_selection(kept)
   claim result.screens.size == kept.size
@@ -166,7 +182,7 @@ fn retargeted(
   if positions.get(before) is some(target) { return Button { ..button, target } }
 
   routed = destinations[before]
-  after = if routed is some(to) and to != from {
+  after = if routed is some(to) and to != from and positions.has(to) {
     routed
   } else {
     detours.around(before, from, button.role)

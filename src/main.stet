@@ -45,12 +45,13 @@ data Trim {
   features: List<Text>,  // remove the screens of this feature
   drops: List<Text>,     // remove this screen
   routes: List<Text>,    // send the buttons that led to a removed screen to another
+  should_prune: Bool,    // also remove the screens that can't be reached
   out: cli.File,         // the demo to write
 }
 
 fn Trim.request(self) -> Request {
-  if @features.is_empty() and @drops.is_empty() {
-    fail Failure.bad_input("trim needs at least one --cut or --drop")
+  if @features.is_empty() and @drops.is_empty() and not @should_prune {
+    fail Failure.bad_input("trim needs at least one --cut, --drop or --prune")
   }
 
   routes = @routes.map(route => {
@@ -58,7 +59,7 @@ fn Trim.request(self) -> Request {
     Route { from, to: rest else fail Failure.bad_input("--route takes OLD=NEW") }
   })
 
-  Request { features: @features, drops: @drops, routes }
+  Request { features: @features, drops: @drops, routes, should_prune: @should_prune }
 }
 
 data Output {
@@ -71,6 +72,7 @@ Trim is cli.Cli {
   features as "-c --cut FEATURE",
   drops as "--drop SCREEN",
   routes as "--route OLD=NEW",
+  should_prune as "--prune",
   out as "-o --out"
 }
 

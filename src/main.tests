@@ -305,6 +305,21 @@ test "a route needs an =, and isn't enough by itself" with scenarios {
   })
 }
 
+test "a pruned screen is marked in the report, and is as gone as a cut one" with scenarios {
+  flags: Str = each("--prune", "--prune --prune")
+  with_demo(() => {
+    // Then only help leads to billing.
+    skipping = tour_json.replace(`"next", "to": "billing"`, `"next", "to": "done"`)
+    write_file("crm/tour.json", skipping)
+    expect run_command("pack crm -o whole.demo").exit_code == 0
+    expect run_command("trim whole.demo --drop help {flags} -o pruned.demo").stdout.lines()[1..5]
+      == ["Removed screens (3):", "  billing (pruned)", "  plans (pruned)", "  help"]
+    expect run_command("trim whole.demo --drop help -c billing -c plans -o cut.demo").exit_code == 0
+    expect bytes_of("pruned.demo") == bytes_of("cut.demo")
+    expect not bytes_of("pruned.demo").contains("$$$")
+  })
+}
+
 test "a refused cut leaves the output as it was" with scenarios {
   with_demo(() => {
     write_file("client.demo", "earlier")
@@ -317,7 +332,7 @@ test "a refused cut leaves the output as it was" with scenarios {
     expect run_command("trim whole.demo -c x -o client.demo")
       == failed(1, "refused: the cut would remove these required screens: done")
     expect run_command("trim whole.demo -o client.demo")
-      == failed(2, "trim needs at least one --cut or --drop")
+      == failed(2, "trim needs at least one --cut, --drop or --prune")
     expect read_file("client.demo") == "earlier"
   })
 }

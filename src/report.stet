@@ -83,7 +83,11 @@ pub fn edits(whole: Demo, request: Request, trimmed: Trimmed) -> Text {
     }
   }
 
-  removed = before.names(before.indexes_where(index => not survivors.has(index)))
+  removed = before.indexes_where(index => not survivors.has(index)).map(index => {
+    screen = before.screens[index]
+    screen.name + if request.bans(screen) { "" } else { " (pruned)" }
+  })
+
   removals = lines(listing("Removed screens", removed))
   parts = parts_shown(whole, trimmed.kept)
   repairs = lines(

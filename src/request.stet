@@ -9,6 +9,7 @@ pub data Request {
   features: List<Text> = [],  // to cut
   drops: List<Text> = [],     // the names of more screens to remove
   routes: List<Route> = [],
+  should_prune: Bool = false,
 }
 
 // Each case has the names of the features or the screens that are at fault.

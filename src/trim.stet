@@ -1,16 +1,26 @@
 // Cuts features out of a whole demo: its screens, its buttons and its pixels.
-import ./cut
+import ./cut { Cut }
 import ./demo { Demo }
+import ./prune
 import ./request { Request }
+import ./tour { Tour }
 
 // Screen `n` of the trimmed demo was screen `kept[n]` of the whole one.
 pub data Trimmed { demo: Demo, kept: List<Size> }
 
+// Whether it has just the screens and the buttons that it should.
+pub spec fn is_due(left: Cut, whole: Tour, request: Request) -> Bool {
+  if not request.should_prune { return left.is_exact(whole, request) }
+  left.is_rewired(whole, request) and any full: Cut {
+    full.is_exact(whole, request) and prune.is_pruned(left, full)
+  }
+}
+
 // All that a client's demo has to be, given the whole one and what was asked.
 pub spec fn Trimmed.is_faithful(self, whole: Demo, request: Request) -> Bool {
   if @demo.tour.screens.size != @kept.size { return false }
-  left = cut.Cut { tour: @demo.tour, kept: @kept }
-  left.is_exact(whole.tour, request)
+  left = Cut { tour: @demo.tour, kept: @kept }
+  is_due(left, whole.tour, request)
     and left.strands_nothing(whole.tour)
     and left.breaks_no_click(whole.tour)
     and left.reveals_nothing(whole.tour)
@@ -31,6 +41,7 @@ pub fn without(whole: Demo, request: Request) -> Trimmed {
   claim if succeeds { result.is_faithful(whole, request) }
   claim if succeeds { result.demo.tour.has_distinct_names() }
 
-  left = cut.apply(whole.tour, request)
+  full = cut.apply(whole.tour, request)
+  left = if request.should_prune { prune.apply(whole.tour, request, full) } else { full }
   Trimmed { demo: Demo { tour: left.tour, film: whole.film.keep(left.kept) }, kept: left.kept }
 }

@@ -1,0 +1,37 @@
+// Removes the survivors that a viewer can't get to.
+import ./cut { Cut }
+import ./request { Request }
+import ./tour { Tour }
+
+// Whether `left` has just the screens that a viewer can get to in `full`, and still can get to
+// each of them, and whether every click on them leads where it does in `full`.
+pub spec fn is_pruned(left: Cut, full: Cut) -> Bool {
+  (every was: Size { left.kept.has(was) == full.reaches(was) })
+    and (every now in 0..left.kept.size { left.tour.can_reach(now) })
+    and clicks_alike(left, full)
+}
+
+pub spec fn clicks_alike(left: Cut, full: Cut) -> Bool {
+  every now, was in left.kept {
+    every then, same in full.kept {
+      every i, button in full.tour.screens[then].buttons {
+        if was == same and full.tour.screens[then].can_click(i) {
+          left.tour.screens[now].can_click(i)
+            and left.tour.screens[now].buttons.get(i) is some(own)
+            and cut.old_target(own, left.kept) == cut.old_target(button, full.kept)
+        }
+      }
+    }
+  }
+}
+
+// Cuts the whole tour again, since a covered button may now have a detour through a pruned screen.
+pub fn apply(whole: Tour, request: Request, full: Cut) -> Cut {
+  proved require full.is_exact(whole, request), full.strands_nothing(whole)
+  claim result.is_rewired(whole, request)
+  claim is_pruned(result, full)
+
+  lost = Set.of(full.tour.unreachable().map(now => full.kept[now]))
+  kept = full.kept.filter(was => not lost.has(was))
+  Cut { tour: cut.with_only(whole, request, kept), kept }
+}
