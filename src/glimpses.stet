@@ -52,19 +52,18 @@ pub spec fn shares_any(whole: Film, survivor: Int, removed: Int) -> Bool {
   any area: Area { shares(whole, survivor, removed, area) }
 }
 
-// Whether each survivor that shares a square with a removed screen has one glimpse, which names
+// Whether each survivor that shares a square with one of `removed` has one glimpse, which names
 // such a screen, and there are no others.
-pub spec fn are_exact(found: [Glimpse], whole: Film, kept: [Size]) -> Bool {
+pub spec fn are_exact(found: [Glimpse], whole: Film, kept: [Size], removed: [Size]) -> Bool {
   (every glimpse in found {
     kept.has(glimpse.survivor)
-      and glimpse.removed < whole.frames.size
-      and not kept.has(glimpse.removed)
+      and removed.has(glimpse.removed)
       and shares_any(whole, glimpse.survivor, glimpse.removed)
   })
     and found.all_distinct(glimpse => glimpse.survivor)
     and every survivor in kept {
-      every removed in 0..whole.frames.size {
-        if not kept.has(removed) and shares_any(whole, survivor, removed) {
+      every source in removed {
+        if shares_any(whole, survivor, source) {
           any glimpse in found { glimpse.survivor == survivor }
         }
       }
@@ -98,12 +97,10 @@ spec fn is_shared(area: Area, whole: Film, kept: [Size], removed: [Size]) -> Boo
 }
 
 // The most squares come first, and ties are in the order of `kept`.
-pub fn find(whole: Demo, kept: [Size]) -> List<Glimpse> {
-  proved require whole.tour.is_selection(kept)
-  claim are_exact(result, whole.film, kept)
+pub fn find(whole: Demo, kept: [Size], removed: [Size]) -> List<Glimpse> {
+  proved require whole.tour.is_selection(kept), whole.tour.is_selection(removed)
+  claim are_exact(result, whole.film, kept, removed)
 
-  survivors = Set.of(kept)
-  removed = whole.tour.indexes_where(screen => not survivors.has(screen))
   squares = shared_squares(whole.film, kept, removed)
   each_kept = parallel.filled_by(kept.size, at => glimpse_of(at, squares, kept, removed))
   prove every at, entry in each_kept {
@@ -124,7 +121,7 @@ pub fn find(whole: Demo, kept: [Size]) -> List<Glimpse> {
 
   found = each_kept.filter_map(entry => entry)
   proof distinct_entries(each_kept, kept)
-  prove are_exact(found, whole.film, kept)
+  prove are_exact(found, whole.film, kept, removed)
   found.sorted_by(glimpse => -glimpse.square_count)
 }
 

@@ -137,14 +137,14 @@ fn trim_file(source: Path, request: Request, out: Path) {
 
   claim if succeeds { has_warned_of_saved_demo() }
 
-  // The report lists just the survivors that show parts of removed screens.
+  // The report lists just the survivors that show parts of cut or dropped screens.
   claim if succeeds {
     io.printed() is some(printed) and any io.read(path, _) returned contents {
       any trim.without(_, _) returned left {
-        any report.parts_shown(_, _) returned text {
+        any report.parts_shown(_, _, _) returned text {
           identical(path, source)
             and left.is_faithful(demo.decode(contents), request)
-            and report.lists_glimpses(text, demo.decode(contents), left.kept)
+            and report.lists_glimpses(text, demo.decode(contents), request, left.kept)
             and printed.contains(text)
         }
       }

@@ -3,7 +3,7 @@ import printf
 import ./demo { Demo }
 import ./film { Frame }
 import ./glimpses { Glimpse }
-import ./request { Refusal, Request }
+import ./request { Refusal, Request, is_banned }
 import ./tour { Button, Screen, Tour }
 import ./trim { Trimmed }
 
@@ -57,8 +57,8 @@ pub fn savings(whole: Demo, whole_size: Size, trimmed: Trimmed, trimmed_size: Si
 // that it changed, and the routes that it had no use for.
 pub fn edits(whole: Demo, request: Request, trimmed: Trimmed) -> Text {
   proved require whole.tour.is_selection(trimmed.kept)
-  claim any parts_shown(_, _) returned listed_parts {
-    result.contains(listed_parts) and lists_glimpses(listed_parts, whole, trimmed.kept)
+  claim any parts_shown(_, _, _) returned listed_parts {
+    result.contains(listed_parts) and lists_glimpses(listed_parts, whole, request, trimmed.kept)
   }
 
   survivors = Set.of(trimmed.kept)
@@ -89,7 +89,7 @@ pub fn edits(whole: Demo, request: Request, trimmed: Trimmed) -> Text {
   })
 
   removals = lines(listing("Removed screens", removed))
-  parts = parts_shown(whole, trimmed.kept)
+  parts = parts_shown(whole, request, trimmed.kept)
   repairs = lines(
     listing("Rebuilt screens", rebuilt)
       + listing("Redirected buttons", redirected)
@@ -123,11 +123,13 @@ fn unused_routes(whole: Tour, request: Request, trimmed: Trimmed) -> List<Text> 
   routes
 }
 
-// Whether the text lists just the survivors that share a square with a removed screen.
-pub spec fn lists_glimpses(text: [u8], whole: Demo, kept: [Size]) -> Bool {
+// Whether the text lists just the survivors that share a square with a cut or dropped screen.
+pub spec fn lists_glimpses(text: [u8], whole: Demo, request: Request, kept: [Size]) -> Bool {
+  screens = whole.tour.screens
+  secrets = range_list(0, screens.size).filter(index => is_banned(screens[index], request))
   any found: List<Glimpse> {
     items = found.map(glimpse => due_glimpse_line(glimpse, whole.tour))
-    glimpses.are_exact(found, whole.film, kept)
+    glimpses.are_exact(found, whole.film, kept, secrets)
       and utf8_chars(text) == as_printed(listed("Screens that show parts of removed ones", items))
   }
 }
@@ -144,11 +146,13 @@ pub spec fn due_glimpse_line(glimpse: Glimpse, whole: Tour) -> [u8] {
     + glimpse.bounds.label()
 }
 
-pub fn parts_shown(whole: Demo, kept: [Size]) -> Text {
+pub fn parts_shown(whole: Demo, request: Request, kept: [Size]) -> Text {
   proved require whole.tour.is_selection(kept)
-  claim lists_glimpses(result, whole, kept)
+  claim lists_glimpses(result, whole, request, kept)
 
-  found = glimpses.find(whole, kept)
+  // A pruned screen is no secret, and mustn't crowd out one that is.
+  secrets = whole.tour.indexes_where(index => request.bans(whole.tour.screens[index]))
+  found = glimpses.find(whole, kept, secrets)
   items = found.map(glimpse => glimpse_line(glimpse, whole.tour))
   lines(listing("Screens that show parts of removed ones", items))
 }

@@ -75,24 +75,40 @@ test "a route is used even by a covered button, or by one that's out of reach" {
   expect not edits_of(screens, cut_with([("x", "b"), ("y", "b")])).contains("Unused")
 }
 
+type Fate = kept | cut | dropped | pruned
+
 // A screen with a byte for each pixel.
-data Page { rows: List<List<u8>>, is_removed: Bool }
+data Page { rows: List<List<u8>>, fate: Fate }
 
 const parts_heading = "Screens that show parts of removed ones"
 
-// The lines of a cut's report from that heading on, if it comes right after the removed screens.
-// Each screen is named by its position, and has no buttons.
+// That heading and its list in a cut's report, if they come right after the removed screens. Each
+// screen is named by its position, and each one that's kept has a link to the next.
 fn reported_parts(pages: [Page]) -> List<Text> {
-  names = List.filled_by(pages.size, at => if pages[at].is_removed { "{at} #x" } else { "{at}" })
+  var names = List.filled_by(pages.size, at => "{at}"), request = Request {}, latest = 0
+  for at, page in pages {
+    match page.fate {
+      :kept => {
+        if at > 0 { names[latest] += " @{at}" }
+        latest = at
+      }
+      :cut => {
+        names[at] += " #x"
+        request.features = ["x"]
+      }
+      :dropped => request.drops.push("{at}")
+      :pruned => request.should_prune = true
+    }
+  }
+
   pictures = pages.map(page => sketch(page.rows.map(row => row.utf8() else panic("it's ASCII"))))
   whole = Demo {
     tour: outline(names.map(name => name[..])),
     film: Film.of(pictures[0].dimensions, pictures),
   }
 
-  request = Request { features: ["x"] }
   printed = edits(whole, request, trim.without(whole, request)).lines().map(line => Text(line))
-  rest = printed[1 + pages.count(page => page.is_removed)..]
+  rest = printed[1 + pages.count(page => page.fate is not :kept)..]
   copy rest[..rest.find_where(line => line.starts_with("Rebuilt screens")) else rest.size]
 }
 
@@ -118,11 +134,13 @@ fn shared_corners(survivor: Page, removed: Page, first: Page) -> List<(Int, Int)
 fn expected_parts(pages: [Page]) -> List<Text> {
   var found = List<(Int, Int, Text)>()
   for at, survivor in pages {
-    if survivor.is_removed { continue }
+    if survivor.fate is not :kept { continue }
     var most = List<(Int, Int)>(), source = 0
     for other, page in pages {
       corners = shared_corners(survivor, page, pages[0])
-      if page.is_removed and corners.size > most.size { (most, source) = (corners, other) }
+      if page.fate is :cut | :dropped and corners.size > most.size {
+        (most, source) = (corners, other)
+      }
     }
 
     if most.is_empty() { continue }
@@ -161,14 +179,17 @@ fn random_pages(edit rng: random.Rng) -> List<Page> {
   rng.shuffle(edit drawn)
   var pages = List<Page>()
   for at, rows in drawn {
-    pages.push(Page { rows, is_removed: at > 0 and rng.below(3) == 0 })
+    pages.push(Page {
+      rows,
+      fate: if at > 0 and rng.below(3) == 0 { Fate.all[1 + rng.below(3)] } else { :kept },
+    })
   }
 
-  pages[1 + rng.below(pages.size - 1)].is_removed = true
+  pages[1 + rng.below(pages.size - 1)].fate = :cut
   pages
 }
 
-test "any cut's report lists just the survivors that share squares with removed screens" (
+test "any cut's report lists just the survivors that share squares with secret screens" (
   seed: u64,
 ) {
   var rng = random.new(seed)
@@ -178,25 +199,31 @@ test "any cut's report lists just the survivors that share squares with removed 
   }
 }
 
-fn one_row(pixels: Str, is_removed: Bool = false) -> Page {
-  Page { rows: [copy pixels.bytes], is_removed }
-}
+fn one_row(pixels: Str, fate: Fate = :kept) -> Page { Page { rows: [copy pixels.bytes], fate } }
 
 test "a count of 1,000 squares has a comma" {
   page = "ab".repeat(4000)
-  expect reported_parts([one_row(" ".repeat(8000)), one_row(page), one_row(page, true)])
+  expect reported_parts([one_row(" ".repeat(8000)), one_row(page), one_row(page, :cut)])
     == ["{parts_heading} (1):", "  1: 1,000 squares of 2, within 8000x1 at 0,0"]
 }
 
 test "a square is shared even if the two rows are split into runs at different places" {
   // A run has at most 256 pixels, so these are split at 256 and at 259.
   (page, dialog) = ("a".repeat(263) + "b", "ccc" + "a".repeat(260) + "b")
-  expect reported_parts([one_row(" ".repeat(264)), one_row(page, true), one_row(dialog)])
+  expect reported_parts([one_row(" ".repeat(264)), one_row(page, :cut), one_row(dialog)])
     == ["{parts_heading} (1):", "  2: 1 square of 1, within 8x1 at 256,0"]
 }
 
 test "a part of a removed screen isn't listed if it's moved, or is on the first screen" {
-  page = one_row("abababab        ", true)
+  page = one_row("abababab        ", :cut)
   expect reported_parts([one_row(" ".repeat(16)), page, one_row("        abababab")]).is_empty()
   expect reported_parts([one_row("ababababcccccccc"), page, one_row("abababab        ")]).is_empty()
+}
+
+test "a pruned screen doesn't crowd out a dropped one, and isn't listed itself" {
+  (blank, dialog) = (one_row(" ".repeat(24)), "ababababcdcdcdcdefefefef")
+  (draft, secret) = (one_row(dialog, :pruned), one_row(dialog[..8] + " ".repeat(16), :dropped))
+  expect reported_parts([blank, draft, secret, one_row(dialog)])
+    == ["{parts_heading} (1):", "  3: 1 square of 2, within 8x1 at 0,0"]
+  expect reported_parts([blank, draft, one_row(dialog)]).is_empty()
 }
