@@ -572,3 +572,207 @@ test "a square at an edge counts, but not one that's plain or differs by a pixel
       == CommandResult { stdout: without_reports }
   })
 }
+
+// A square of 8x8 pixels for each gray, with a bit for each pixel that has it. The rest are "z".
+const glyphs: Map<u8, u64> = Map.of_pairs([
+  ('B', 0xe4e6bc6b0cc56ffb),
+  ('C', 0xccd5e12f294287bd),
+  ('D', 0xa639d8db9a55f7f3),
+  ('E', 0x65527bda90077065),
+  ('F', 0xe8ba27dbd65d3fd1),
+  ('I', 0x607591368fc28021),
+  ('J', 0x8dd72b6c2d7e735b),
+  ('M', 0x7e837c438369d8b8),
+  ('P', 0x4825e903367ab8d1),
+  ('Q', 0x8396966e5aab8ced),
+  ('S', 0x02251f53703a52cb),
+  ('T', 0x2e465deee3455284),
+  ('U', 0xa1553f1089bfe7ba),
+  ('X', 0xb27076f455dcc34f),
+  ('z', 0x0000000000000000),
+])
+
+fn write_glyphs(name: Str, grays: Str) {
+  rows = List.filled_by(8, y => {
+    var row = ""
+    for x in 0..8 * grays.size {
+      bits = glyphs.get(grays[x / 8]) else panic("it has no glyph")
+      row.push(if ((bits >> (63 - 8 * y - x % 8)) & 1) == 1 { grays[x / 8] } else { 'z' })
+    }
+
+    row
+  })
+
+  write_picture(name, rows)
+}
+
+// Only links lead on from billing, and only a covered button leads to draft.
+fn with_unfinished_cut(scene: fn()) {
+  with_demo(() => {
+    write_file(
+      "crm/tour.json",
+      """
+        \{"screens": [
+          \{"name": "home", "picture": "home.ppm", "buttons": [
+            {button_json("Old tour", "link", "draft", 0)},
+            {button_json("Billing", "link", "billing", 8)},
+            {next_json("contacts")}]},
+          \{"name": "contacts", "picture": "contacts.ppm", "buttons": [
+            {button_json("Back", "back", "home", 8)},
+            {next_json("billing")}]},
+          \{"name": "billing", "picture": "billing.ppm", "features": ["billing"], "buttons": [
+            {button_json("Back", "back", "contacts", 8)},
+            {button_json("Tax help", "link", "tax-help", 16)},
+            {next_json("invoice")}]},
+          \{"name": "tax-help", "picture": "tax-help.ppm", "buttons": [
+            {button_json("Back", "back", "billing", 8)}]},
+          \{"name": "invoice", "picture": "invoice.ppm", "features": ["billing"], "buttons": [
+            {button_json("Back", "back", "billing", 8)},
+            {button_json("Upgrade", "link", "upgrade", 16)}]},
+          \{"name": "upgrade", "picture": "upgrade.ppm", "buttons": [
+            {button_json("Back", "back", "invoice", 8)},
+            {next_json("plans")}]},
+          \{"name": "plans", "picture": "plans.ppm", "buttons": [
+            {button_json("Back", "back", "upgrade", 8)},
+            {button_json("See billing", "link", "billing", 16)},
+            {next_json("sign-up")}]},
+          \{"name": "sign-up", "picture": "sign-up.ppm", "required": true, "ending": true},
+          \{"name": "draft", "picture": "draft.ppm", "buttons": [
+            {next_json("contacts")}]}]}
+        """,
+    )
+    write_glyphs("home", "Mzzz")
+    write_glyphs("contacts", "MCDz")
+    write_glyphs("billing", "MBEF")
+    write_glyphs("tax-help", "MBTT")
+    write_glyphs("invoice", "MIJF")
+    write_glyphs("upgrade", "MIJU")
+    write_glyphs("plans", "MPQU")
+    write_glyphs("sign-up", "MzzS")
+    write_glyphs("draft", "MCDX")
+    expect run_command("pack crm --out whole.demo") == CommandResult {
+      stdout: "9 screens of 32x8, in 5,067 bytes.\nNo dead ends.\nScreens that can't be reached (1):\n  draft\n",
+    }
+
+    scene()
+  })
+}
+
+test "a route leads on to the required screen, where only a link did" with scenarios {
+  reported = """
+    Kept 7 of 9 screens, in 3,714 bytes, down from 5,067.
+    Removed screens (2):
+      billing
+      invoice
+    Screens that show parts of removed ones (2):
+      upgrade: 2 squares of invoice, within 16x8 at 8,0
+      tax-help: 1 square of billing, within 8x8 at 8,0
+    Redirected buttons (5):
+      home: link "Billing" led to billing, now to upgrade
+      contacts: next "Next" led to billing, now to upgrade
+      tax-help: back "Back" led to billing, now to upgrade
+      upgrade: back "Back" led to invoice, now to contacts
+      plans: link "See billing" led to billing, now to upgrade
+    No dead ends.
+    Screens that can't be reached (2):
+      tax-help
+      draft
+
+    """
+  with_unfinished_cut(() => {
+    expect run_command("trim whole.demo --cut billing --route billing=upgrade --out client.demo")
+      == CommandResult { stdout: reported }
+  })
+}
+
+test "a cut is finished by a drop, routes and pruning together" with scenarios {
+  reported = """
+    Kept 4 of 9 screens, in 1,822 bytes, down from 5,067.
+    Removed screens (5):
+      billing
+      tax-help (pruned)
+      invoice
+      upgrade
+      draft (pruned)
+    Screens that show parts of removed ones (1):
+      plans: 1 square of upgrade, within 8x8 at 24,0
+    Redirected buttons (3):
+      home: link "Billing" led to billing, now to plans
+      contacts: next "Next" led to billing, now to plans
+      plans: back "Back" led to upgrade, now to contacts
+    Disabled buttons (2):
+      home: link "Old tour" led to draft
+      plans: link "See billing" led to billing
+    Unused routes (1):
+      invoice=home
+    No dead ends.
+
+    """
+  listed = """
+    4 screens of 32x8, in 1,822 bytes.
+    home, stored whole
+      link "" (covered) -> (disabled)
+      link "" -> plans
+      next "Next" -> contacts
+    contacts, stored whole
+      back "Back" -> home
+      next "" -> plans
+    plans, stored whole
+      back "" -> contacts
+      link "" -> (disabled)
+      next "Next" -> sign-up
+    sign-up (required, ending), stored whole
+    No dead ends.
+
+    """
+  with_unfinished_cut(() => {
+    options = "--cut billing --drop upgrade --route billing=plans --route invoice=home --prune"
+    expect run_command("trim whole.demo {options} --out client.demo")
+      == CommandResult { stdout: reported }
+    expect run_command("show client.demo") == CommandResult { stdout: listed }
+  })
+}
+
+test "pruning or a drop is enough by itself" with scenarios {
+  pruned = """
+    Kept 8 of 9 screens, in 4,420 bytes, down from 5,067.
+    Removed screens (1):
+      draft (pruned)
+    Disabled buttons (1):
+      home: link "Old tour" led to draft
+    No dead ends.
+
+    """
+  dropped = """
+    Kept 8 of 9 screens, in 4,437 bytes, down from 5,067.
+    Removed screens (1):
+      tax-help
+    Screens that show parts of removed ones (1):
+      billing: 1 square of tax-help, within 8x8 at 8,0
+    Disabled buttons (1):
+      billing: link "Tax help" led to tax-help
+    No dead ends.
+    Screens that can't be reached (1):
+      draft
+
+    """
+  with_unfinished_cut(() => {
+    expect run_command("trim whole.demo --prune --out other.demo")
+      == CommandResult { stdout: pruned }
+    expect run_command("trim whole.demo --drop tax-help --out other.demo")
+      == CommandResult { stdout: dropped }
+  })
+}
+
+test "a route can't lead to a draft, and pruning can't save a cut" with scenarios {
+  with_unfinished_cut(() => {
+    routes = "--route billing=plans --route invoice=draft"
+    expect run_command("trim whole.demo --cut billing {routes} --out no.demo") == failed(
+      1,
+      "refused: a route leads to these screens, which couldn't be reached before: draft",
+    )
+    expect run_command("trim whole.demo --drop upgrade --prune --out no.demo")
+      == failed(1, "refused: after the cut, nothing would lead to these required screens: sign-up")
+    expect read_file_bytes("no.demo") is none
+  })
+}
