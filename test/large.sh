@@ -16,10 +16,15 @@ for name, pixels in pictures.items():
     with open(f"tour/{name}", "wb") as file:
         file.write(b"P6\n1920 1080\n255\n" + pixels)
 
-screens = [dict(name="s0", picture="blank", ending=True)]
+def link(to, x=0):
+    return dict(label="Open", to=f"s{to}", x=x, y=0, width=1, height=1)
+
+# The first screen leads to each page, and each page to the dialog after it.
+menu = [link(n, n) for n in range(1, 200, 2)]
+screens = [dict(name="s0", picture="blank", ending=True, buttons=menu)]
 for n in range(1, 200):
-    marks = dict(picture="page", features=["x"]) if n % 2 else dict(picture="dialog")
-    screens.append(dict(name=f"s{n}", **marks))
+    page = dict(picture="page", features=["x"], buttons=[link((n + 1) % 200)])
+    screens.append(dict(name=f"s{n}", **(page if n % 2 else dict(picture="dialog"))))
 with open("tour/tour.json", "w") as file:
     json.dump({"screens": screens}, file)
 END
@@ -31,3 +36,15 @@ timeout 30 "$PROGRAM" trim whole.demo --cut x --out client.demo > report
   seq -f '  s%g: 31,920 squares of s1, within 1920x1064 at 0,16' 2 2 198
 } > expected
 sed -n '103,202p' report | cmp - expected
+
+# Drops the same screens, and routes 50 of them each to the next. The other 49 survivors are pruned.
+drops=$(seq -f '--drop s%g' 1 2 199)
+routes=$(for n in $(seq 1 2 99); do echo "--route s$n=s$((n + 1))"; done)
+timeout 30 "$PROGRAM" trim whole.demo $drops $routes --prune --out client.demo > report
+grep -q '^Kept 51 of 200 screens' report
+[ "$(grep -c '(pruned)$' report)" = 49 ]
+{
+  echo 'Screens that show parts of removed ones (50):'
+  seq -f '  s%g: 31,920 squares of s1, within 1920x1064 at 0,16' 2 2 100
+} > expected
+sed -n '152,202p' report | cmp - expected
