@@ -2,7 +2,7 @@
 part proofs/cut
 
 import ./detours { Detours, Paths }
-import ./request { Refusal, Request, is_banned }
+import ./request { Refusal, Request, destinations_are_as_named, is_banned }
 import ./tour { Button, Screen, Tour, start }
 
 // The tour that's left. Its screen `n` was screen `kept[n]` of the whole tour.
@@ -141,8 +141,16 @@ pub fn apply(whole: Tour, request: Request) -> Cut {
   stranded = made.tour.unreachable().filter(index => made.tour.screens[index].is_required)
   if not stranded.is_empty() { fail Refusal.strands_required(made.tour.names(stranded)) }
 
+  prove every now, was in made.kept {
+    if whole.screens[was].is_required { made.tour.can_reach(now) }
+  }
+
+  prove every was, screen in whole.screens {
+    if was == start or screen.is_required { made.kept.has(was) }
+  }
+
   prove made.strands_nothing(whole)
-  proof exact_cut_is_harmless(made, whole, request)
+  proof rewired_cut_is_harmless(made, whole, request)
   made
 }
 

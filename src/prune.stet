@@ -1,7 +1,10 @@
 // Removes the survivors that a viewer can't get to.
+part proofs/prune
+
 import ./cut { Cut }
+import ./detours { Paths }
 import ./request { Request }
-import ./tour { Tour }
+import ./tour { Tour, start }
 
 // Whether `left` has just the screens that a viewer can get to in `full`, and still can get to
 // each of them, and whether every click on them leads where it does in `full`.
@@ -27,11 +30,21 @@ pub spec fn clicks_alike(left: Cut, full: Cut) -> Bool {
 
 // Cuts the whole tour again, since a covered button may now have a detour through a pruned screen.
 pub fn apply(whole: Tour, request: Request, full: Cut) -> Cut {
+  proved require whole.has_distinct_names(), request.suits(whole)
   proved require full.is_exact(whole, request), full.strands_nothing(whole)
   claim result.is_rewired(whole, request)
   claim is_pruned(result, full)
+  claim result.strands_nothing(whole)
+  claim result.breaks_no_click(whole) and result.reveals_nothing(whole)
 
   lost = Set.of(full.tour.unreachable().map(now => full.kept[now]))
-  kept = full.kept.filter(was => not lost.has(was))
-  Cut { tour: cut.with_only(whole, request, kept), kept }
+  kept = whole.indexes_where(was => not request.bans(whole.screens[was]) and not lost.has(was))
+  prove every was: Size { kept.has(was) == full.reaches(was) }
+  prove full.tour.reaches_within(start, tour.Clicks { count: 0 }.count) and kept.has(start)
+  prove kept[start] == start
+  left = Cut { tour: cut.with_only(whole, request, kept), kept }
+  proof pruning_changes_no_click(left, full, whole, request)
+  proof all_are_still_reached(left, full, whole, request)
+  proof cut.rewired_cut_is_harmless(left, whole, request)
+  left
 }

@@ -50,20 +50,27 @@ pub spec fn Route.suits(self, whole: Tour, request: Request) -> Bool {
     }
 }
 
+// Whether each route suits the tour, and none disagrees with another.
+pub spec fn Request.routes_suit(self, whole: Tour) -> Bool {
+  every route in @routes {
+    route.suits(whole, self) and every other in @routes {
+      if other.from == route.from { other.to == route.to }
+    }
+  }
+}
+
+pub spec fn is_named(name: Text, whole: Tour) -> Bool {
+  any screen in whole.screens { screen.name == name }
+}
+
 // Whether all that it names is in the tour, it spares the start and the required screens, and its
-// routes suit the tour and agree.
+// routes are allowed.
 pub spec fn Request.suits(self, whole: Tour) -> Bool {
   are_known(@features, whole)
-    and (every name in @drops {
-      any screen in whole.screens { screen.name == name }
-    })
-    and (every index, screen in whole.screens {
+    and (every name in @drops { is_named(name, whole) })
+    and @routes_suit(whole)
+    and every index, screen in whole.screens {
       if index == start or screen.is_required { not is_banned(screen, self) }
-    })
-    and every route in @routes {
-      route.suits(whole, self) and every other in @routes {
-        if other.from == route.from { other.to == route.to }
-      }
     }
 }
 
@@ -78,9 +85,14 @@ pub fn Request.check(self, whole: Tour) {
 
   if not unknown.is_empty() { fail Refusal.unknown_features(unknown) }
   named = @drops + @routes.map(route => route.from) + @routes.map(route => route.to)
-  var missing = named.filter(name => whole.index_of(name) is none).sorted()
-  missing.dedup()
-  if not missing.is_empty() { fail Refusal.unknown_screens(missing) }
+  prove if @suits(whole) {
+    every name in named { is_named(name, whole) }
+  }
+
+  missing = named.filter(name => whole.index_of(name) is none)
+  if not missing.is_empty() {
+    fail Refusal.unknown_screens(Set.of(missing).keys().sorted())
+  }
 
   lost = whole.indexes_where(index => {
     (index == start or whole.screens[index].is_required) and @bans(whole.screens[index])
@@ -92,6 +104,13 @@ pub fn Request.check(self, whole: Tour) {
 
 // Screens are named in the tour's order, whatever that of the routes.
 fn Request.check_routes(self, whole: Tour) {
+  proved require whole.has_distinct_names()
+  proved require every route in @routes {
+    is_named(route.from, whole) and is_named(route.to, whole)
+  }
+
+  claim succeeds == @routes_suit(whole)
+
   (sources, targets) = (@routes.map(route => route.from), @routes.map(route => route.to))
   kept = whole.screens.filter(screen => sources.has(screen.name) and not @bans(screen))
   if not kept.is_empty() { fail Refusal.routes_from_survivors(names_of(kept)) }
@@ -99,8 +118,8 @@ fn Request.check_routes(self, whole: Tour) {
   removed = whole.screens.filter(screen => targets.has(screen.name) and @bans(screen))
   if not removed.is_empty() { fail Refusal.routes_to_removed(names_of(removed)) }
 
-  hidden = whole.names(whole.unreachable()).filter(name => targets.has(name))
-  if not hidden.is_empty() { fail Refusal.routes_to_unreachable(hidden) }
+  hidden = whole.unreachable().filter(index => targets.has(whole.screens[index].name))
+  if not hidden.is_empty() { fail Refusal.routes_to_unreachable(whole.names(hidden)) }
 
   disputed = whole.screens.filter(screen => {
     first = @route_from(screen.name)
@@ -129,4 +148,13 @@ pub fn Request.destinations(self, whole: Tour) -> List<Size?> {
   claim every from, to in result { to == @destination(whole, from) }
 
   whole.screens.map(screen => whole.index_of((try @route_from(screen.name)).to))
+}
+
+// The destinations are just those that the routes name, in whatever order those are given.
+pub proof fn destinations_are_as_named(request: Request, whole: Tour, from: Size, to: Size) {
+  require whole.has_distinct_names(), request.suits(whole)
+  require from < whole.screens.size, to < whole.screens.size
+  claim (request.destination(whole, from) == to)
+    == request.routes.has(Route { from: whole.screens[from].name, to: whole.screens[to].name })
+  claim if request.destination(whole, from) == to { whole.can_reach(to) }
 }

@@ -18,8 +18,9 @@ proof fn selection_is_unique(whole: Tour, a: [Size], b: [Size]) {
   if a.size > 0 { selection_is_unique(whole, a[..a.size - 1], b[..b.size - 1]) }
 }
 
-proof fn exact_cut_is_harmless(left: Cut, whole: Tour, request: Request) {
-  require left.is_exact(whole, request), left.kept[start] == start
+pub proof fn rewired_cut_is_harmless(left: Cut, whole: Tour, request: Request) {
+  require whole.has_distinct_names(), request.suits(whole)
+  require left.is_rewired(whole, request), left.kept[start] == start
   claim left.breaks_no_click(whole)
   claim left.reveals_nothing(whole)
 
@@ -33,7 +34,8 @@ proof fn exact_cut_is_harmless(left: Cut, whole: Tour, request: Request) {
 }
 
 proof fn reached_was_reachable(left: Cut, whole: Tour, request: Request, now: Size, clicks: Int) {
-  require left.is_exact(whole, request), left.kept[start] == start, now < left.kept.size
+  require whole.has_distinct_names(), request.suits(whole)
+  require left.is_rewired(whole, request), left.kept[start] == start, now < left.kept.size
   claim if left.tour.reaches_within(now, clicks) { whole.can_reach(left.kept[now]) }
   decreases clicks
 
@@ -50,7 +52,8 @@ proof fn reached_was_reachable(left: Cut, whole: Tour, request: Request, now: Si
 }
 
 proof fn click_had_a_path(left: Cut, whole: Tour, request: Request, from: Size, to: Size) {
-  require left.is_exact(whole, request), from < left.kept.size, to < left.kept.size
+  require whole.has_distinct_names(), request.suits(whole)
+  require left.is_rewired(whole, request), from < left.kept.size, to < left.kept.size
   require left.tour.leads(from, to), whole.can_reach(left.kept[from])
   claim whole.can_reach(left.kept[to])
 
@@ -60,6 +63,7 @@ proof fn click_had_a_path(left: Cut, whole: Tour, request: Request, from: Size, 
   } by {
     if was.buttons[i].target is some(before) {
       tour.click_extends_reach(whole, left.kept[from], before)
+      destinations_are_as_named(request, whole, before, left.kept[to])
       paths = Paths { whole, kept: left.kept, role: was.buttons[i].role }
       prove every clicks: Size {
         if paths.joins(before, left.kept[to], clicks) { whole.can_reach(left.kept[to]) }
