@@ -131,7 +131,6 @@ pub fn apply(whole: Tour, request: Request) -> Cut {
   request.check(whole)
   kept = whole.indexes_where(index => not request.bans(whole.screens[index]))
   made = Cut { tour: with_only(whole, request, kept), kept }
-  prove made.is_exact(whole, request)
   prove every other: Cut {
     if other.is_exact(whole, request) { other == made }
   } by {

@@ -14,6 +14,7 @@ pub spec fn is_pruned(left: Cut, full: Cut) -> Bool {
     and clicks_alike(left, full)
 }
 
+// Whether, on each screen that both keep, a button that can be clicked leads to the same screen.
 pub spec fn clicks_alike(left: Cut, full: Cut) -> Bool {
   every now, was in left.kept {
     every then, same in full.kept {
@@ -40,8 +41,8 @@ pub fn apply(whole: Tour, request: Request, full: Cut) -> Cut {
   lost = Set.of(full.tour.unreachable().map(now => full.kept[now]))
   kept = whole.indexes_where(was => not request.bans(whole.screens[was]) and not lost.has(was))
   prove every was: Size { kept.has(was) == full.reaches(was) }
-  prove full.tour.reaches_within(start, tour.Clicks { count: 0 }.count) and kept.has(start)
-  prove kept[start] == start
+  spec no_clicks = tour.Clicks { count: 0 }
+  prove full.tour.reaches_within(start, no_clicks.count) and kept.has(start)
   left = Cut { tour: cut.with_only(whole, request, kept), kept }
   proof pruning_changes_no_click(left, full, whole, request)
   proof all_are_still_reached(left, full, whole, request)

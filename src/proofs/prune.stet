@@ -36,6 +36,7 @@ spec fn met_pruned(before: Paths, after: Paths, screen: Size, clicks: Int) -> Bo
   }
 }
 
+// A path that pruning opens is longer than one to the first pruned screen on it.
 proof fn new_path_is_longer(
   before: Paths,
   after: Paths,
@@ -58,7 +59,7 @@ proof fn new_path_is_longer(
   }
 }
 
-// A new path passes a pruned screen, which was no nearer than the old detour's end.
+// No pruned screen was nearer than the old detour's end, so no new path is as near.
 proof fn detour_remains(
   before: Paths,
   after: Paths,
@@ -91,6 +92,7 @@ proof fn detour_remains(
   }
 }
 
+// Its end in `full` is in reach, so is kept, and neither its route nor its detour changes.
 proof fn click_remains(
   left: Cut,
   full: Cut,
@@ -114,7 +116,6 @@ proof fn click_remains(
     left.tour.screens[now].buttons[i],
     full.tour.screens[then].buttons[i],
   )
-  prove full.tour.can_reach(then)
   if button.target is some(to) {
     tour.click_extends_reach(full.tour, then, to)
     prove left.kept.has(full.kept[to])
@@ -122,9 +123,6 @@ proof fn click_remains(
 
   before = Paths { whole, kept: full.kept, role: was.role }
   after = Paths { whole, kept: left.kept, role: was.role }
-  prove keeps_less(after, before)
-  prove cut.is_redirected(button, was, from, request, before)
-  prove cut.is_redirected(own, was, from, request, after)
   (earlier, later) = (cut.old_target(button, full.kept), cut.old_target(own, left.kept))
   if was.target is some(removed)
       and before.is_detour(removed, from, earlier)
