@@ -1,7 +1,10 @@
 # Notes
 
 ## Open questions about the spec
-None.
+- **Should a `--report` that names the original or the client's demo stop the whole command?** FILE
+  may have any name, but rules 7 and 9 come first. So it counts as a FILE that can't be written: the
+  demo is written, the report is printed, and the exit code is 3. An `--out` that names the original
+  gets 2, and nothing is written.
 
 ## Rules that must always hold
 A removed screen is one that's cut, dropped or pruned.
@@ -23,6 +26,7 @@ A removed screen is one that's cut, dropped or pruned.
 13. With `--prune`, the client's demo has exactly the screens that a viewer could reach without it,
     and every click on them leads where it would have.
 14. Neither the order of the options nor giving one twice changes the file or the report.
+15. A saved report is, byte for byte, the one that was printed for the demo that was written.
 
 ## Other rules
 - Where a removed screen forks, a redirect takes the nearer survivor, or the earlier of two as near,
@@ -42,6 +46,11 @@ A removed screen is one that's cut, dropped or pruned.
   that can be reached is one.
 - `--out` replaces a file that's already there, unless it's one of the command's inputs.
 - `trim` and `pack` refuse an `--out` that's also their standard output, unless both are /dev/null.
+- The report is saved after the demo and before it's printed, so it's kept whole even if the
+  printing is cut short, as by `| head`.
+- A `--report` that's also standard output gets the report once, by printing. If that's a file with
+  something in it already, as after `>>`, it counts as a FILE that can't be written.
+- `--out` and `--report` may both be /dev/null.
 - `pack` refuses a name in tour.json that it doesn't know, two screens with one name, a button past
   a screen's edge, and a picture that's outside the folder or has `..` in its path.
 - `trim`, `show` and `draw` refuse a demo in which two screens have one name.
