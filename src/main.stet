@@ -47,6 +47,7 @@ data Trim {
   routes: List<Text>,    // send the buttons that led to a removed screen to another
   should_prune: Bool,    // also remove the screens that can't be reached
   out: cli.File,         // the demo to write
+  report: cli.File?,     // also save the report in this file
 }
 
 fn Trim.request(self) -> Request {
@@ -73,7 +74,8 @@ Trim is cli.Cli {
   drops as "--drop SCREEN",
   routes as "--route OLD=NEW",
   should_prune as "--prune",
-  out as "-o --out"
+  out as "-o --out",
+  report as "--report FILE"
 }
 
 Output is cli.Cli { out as "-o --out" }
@@ -100,7 +102,8 @@ fn report_error(exit_code: u8, message: Str) -> u8 {
 
 fn run(command: Command) {
   match command {
-    :trim(source, options) => trim_file(source.path(), options.request(), options.out.path())
+    :trim(source, options) =>
+      trim_file(source.path(), options.request(), options.out.path(), options.report?.path())
     :show(source) => show(source.path())
     :draw(source, screen, output) => draw(source.path(), screen, output.out.path())
     :pack(folder, output) => pack(folder.path(), output.out.path())
@@ -121,7 +124,7 @@ spec fn has_warned_of_saved_demo() -> Bool {
   }
 }
 
-fn trim_file(source: Path, request: Request, out: Path) {
+fn trim_file(source: Path, request: Request, out: Path, report_file: Path?) {
   // All that's saved is a faithful trim of the demo that was read.
   claim before io.save(_, saved, _) {
     any io.read(path, _) returned contents {
@@ -164,11 +167,32 @@ fn trim_file(source: Path, request: Request, out: Path) {
   trimmed = trim.without(whole, request) catch e { fail Failure.refused(report.refusal(e)) }
   file = demo.encode(trimmed.demo)
   save(out, file)
-  print(
-    report.savings(whole, original.size, trimmed, file.size)
-      + report.edits(whole, request, trimmed)
-      + report.warnings(trimmed.demo.tour)
-  )
+  text = report.savings(whole, original.size, trimmed, file.size)
+    + report.edits(whole, request, trimmed)
+    + report.warnings(trimmed.demo.tour)
+
+  // Saving comes first, since a reader that stops early, such as `head`, ends the program.
+  if report_file is some(path) {
+    save_report(path, text, source, out) catch failure {
+      print(text)
+      fail failure
+    }
+  }
+
+  print(text)
+}
+
+// The client's demo has to be saved by now, as a missing file is never the same as another.
+fn save_report(path: Path, text: Str, source: Path, out: Path) {
+  if is_same_file(source, path) {
+    fail Failure.write_failed("{path.text()}: --report would overwrite the original demo")
+  }
+
+  if is_same_file(out, path) and not is_same_file(path, null_device) {
+    fail Failure.write_failed("{path.text()}: --report would overwrite the client's demo")
+  }
+
+  save(path, text)
 }
 
 fn show(source: Path) {

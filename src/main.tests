@@ -776,3 +776,81 @@ test "a route can't lead to a draft, and pruning can't save a cut" with scenario
     expect read_file_bytes("no.demo") is none
   })
 }
+
+const saving_billing = "trim whole.demo -c billing -o acme.demo --report"
+
+test "--report replaces FILE with what's printed, and changes nothing else" with scenarios {
+  file: Str = each("acme.txt", "acme", "crm/acme.demo", "crm/../é.txt")
+  older: Text? = each(none, "", "an older report\n".repeat(99))
+  with_demo(() => {
+    if older is some(text) { write_file(file.trim_prefix("crm/../"), text) }
+    plain = run_command("trim whole.demo -c billing -o plain.demo")
+    expect plain.exit_code == 0
+    expect run_command("{saving_billing} {file}") == plain
+    expect read_file(file.trim_prefix("crm/../")) == plain.stdout
+    expect bytes_of("acme.demo") == bytes_of("plain.demo")
+  })
+}
+
+test "the last --report counts" with scenarios {
+  first: Str = each("first.txt", "last.txt", "missing/first.txt", "whole.demo")
+  with_demo(() => {
+    result = run_command("{saving_billing} {first} --report last.txt")
+    expect result.exit_code == 0
+    expect read_file("last.txt") == result.stdout
+    expect read_file("first.txt") is none
+  })
+}
+
+test "a command that writes no demo saves no report" with scenarios {
+  (command, exit_code) = each(
+    ("trim whole.demo -c plans -o x", 1),
+    ("trim missing.demo -c billing -o x", 2),
+    ("trim crm/home.ppm -c billing -o x", 2),
+    ("trim whole.demo -c billing -o whole.demo", 2),
+    ("trim whole.demo -o x", 2),
+    ("trim whole.demo -c billing -o missing/x", 3),
+  )
+  with_demo(() => {
+    write_file("older.txt", "earlier")
+    plain = run_command(command)
+    expect plain.exit_code == exit_code
+    for file in ["older.txt", "new.txt", "missing/new.txt", "whole.demo"] {
+      expect run_command("{command} --report {file}") == plain
+    }
+
+    expect read_file("older.txt") == "earlier"
+    expect read_file("new.txt") is none
+  })
+}
+
+test "only trim takes --report" with scenarios {
+  command: Str = each("show whole.demo", "draw whole.demo home -o x", "pack crm -o x")
+  with_demo(() => {
+    result = run_command("{command} --report acme.txt")
+    expect result.exit_code == 2 and result.stderr.contains("unknown option --report")
+    expect read_file("acme.txt") is none
+  })
+}
+
+test "a report that can't be saved is still printed, and harms neither demo" with scenarios {
+  (file, problem) = each(
+    ("missing/acme.txt", "no such file or folder"),
+    ("crm", "it's a folder"),
+    ("whole.demo/acme.txt", "it isn't a folder"),
+    ("whole.demo", "--report would overwrite the original demo"),
+    ("crm/../whole.demo", "--report would overwrite the original demo"),
+    ("acme.demo", "--report would overwrite the client's demo"),
+    ("./acme.demo", "--report would overwrite the client's demo"),
+  )
+  has_older_demo = each(false, true)
+  with_demo(() => {
+    original = bytes_of("whole.demo")
+    if has_older_demo { write_file("acme.demo", original) }
+    plain = run_command("trim whole.demo -c billing -o plain.demo")
+    expect run_command("{saving_billing} {file}")
+      == CommandResult { ..failed(3, "{file}: {problem}"), stdout: plain.stdout }
+    expect bytes_of("acme.demo") == bytes_of("plain.demo")
+    expect bytes_of("whole.demo") == original
+  })
+}
