@@ -854,3 +854,128 @@ test "a report that can't be saved is still printed, and harms neither demo" wit
     expect bytes_of("whole.demo") == original
   })
 }
+
+// Each two letters are the grays of a square of 8x8 pixels.
+fn write_woven(name: Str, grays: Str) {
+  rows = List.filled_by(8, y => {
+    weave: Str = if y % 2 == 0 { "01010100" } else { "10101010" }
+    var row = ""
+    for x in 0..4 * grays.size { row.push(grays[2 * (x / 8) + Int(weave[x % 8] - '0')]) }
+    row
+  })
+
+  write_picture(name, rows)
+}
+
+// The demo that's trimmed for Acme and Zenith. Help shows a square of billing.
+fn with_clients(scene: fn()) {
+  with_demo(() => {
+    write_file(
+      "crm/tour.json",
+      """
+        \{"screens": [
+          \{"name": "home", "picture": "home.ppm", "buttons": [
+            {button_json("Help", "link", "help", 0)},
+            {button_json("Reports", "link", "reports", 8)},
+            {button_json("Next", "next", "billing", 16)}]},
+          \{"name": "billing", "picture": "billing.ppm", "features": ["billing"], "buttons": [
+            {button_json("Back", "back", "home", 0)},
+            {button_json("Next", "next", "plans", 16)}]},
+          \{"name": "help", "picture": "help.ppm", "buttons": [
+            {button_json("See billing", "link", "billing", 8)}]},
+          \{"name": "reports", "picture": "reports.ppm", "features": ["reports"], "buttons": [
+            {button_json("Back", "back", "home", 0)}]},
+          \{"name": "plans", "picture": "plans.ppm", "features": ["plans"], "buttons": [
+            {button_json("Back", "back", "billing", 0)},
+            {button_json("Buy", "link", "sign-up", 16)}]},
+          \{"name": "sign-up", "picture": "sign-up.ppm", "required": true, "ending": true}]}
+        """,
+    )
+    write_woven("home", "abcdef")
+    write_woven("billing", "abghij")
+    write_woven("help", "abghkl")
+    write_woven("reports", "abmnop")
+    write_woven("plans", "abqrst")
+    write_woven("sign-up", "abuvwx")
+    expect run_command("pack crm --out whole.demo")
+      == CommandResult { stdout: "6 screens of 24x8, in 4,961 bytes.\nNo dead ends.\n" }
+    scene()
+  })
+}
+
+test "Acme's saved report is that of the latest cut" with scenarios {
+  without_billing = """
+    Kept 5 of 6 screens, in 4,107 bytes, down from 4,961.
+    Removed screens (1):
+      billing
+    Screens that show parts of removed ones (1):
+      help: 1 square of billing, within 8x8 at 8,0
+    Redirected buttons (2):
+      home: next "Next" led to billing, now to plans
+      plans: back "Back" led to billing, now to home
+    Disabled buttons (1):
+      help: link "See billing" led to billing
+    Dead ends (1):
+      help: no way out
+
+    """
+  without_reports = """
+    Kept 5 of 6 screens, in 4,141 bytes, down from 4,961.
+    Removed screens (1):
+      reports
+    Disabled buttons (1):
+      home: link "Reports" led to reports
+    No dead ends.
+
+    """
+  with_clients(() => {
+    expect run_command("trim whole.demo --cut billing --out acme.demo --report acme.txt")
+      == CommandResult { stdout: without_billing }
+    expect read_file("acme.txt") == without_billing
+    expect run_command("show acme.txt")
+      == failed(2, "acme.txt: it isn't a demo of a version that this program reads")
+    expect run_command("trim whole.demo --report acme.txt --cut reports --out acme.demo")
+      == CommandResult { stdout: without_reports }
+    expect read_file("acme.txt") == without_reports
+    expect run_command("trim whole.demo --cut plans --out no.demo --report no.txt")
+      == failed(1, "refused: after the cut, nothing would lead to these required screens: sign-up")
+    expect run_command("show no.txt") == failed(2, "no.txt: no such file or folder")
+  })
+}
+
+test "Zenith's demo is written though the report's folder is missing" with scenarios {
+  reported = """
+    Kept 4 of 6 screens, in 3,305 bytes, down from 4,961.
+    Removed screens (2):
+      billing
+      help
+    Redirected buttons (2):
+      home: next "Next" led to billing, now to plans
+      plans: back "Back" led to billing, now to home
+    Disabled buttons (1):
+      home: link "Help" led to help
+    No dead ends.
+
+    """
+  listed = """
+    4 screens of 24x8, in 3,305 bytes.
+    home, stored whole
+      link "" -> (disabled)
+      link "Reports" -> reports
+      next "" -> plans
+    reports (#reports), stored whole
+      back "Back" -> home
+    plans (#plans), stored whole
+      back "" -> home
+      link "Buy" -> sign-up
+    sign-up (required, ending), stored whole
+    No dead ends.
+
+    """
+  with_clients(() => {
+    options = "--cut billing --drop help --out zenith.demo --report missing/zenith.txt"
+    unsaved = failed(3, "missing/zenith.txt: no such file or folder")
+    expect run_command("trim whole.demo {options}") == CommandResult { ..unsaved, stdout: reported }
+    expect run_command("show zenith.demo") == CommandResult { stdout: listed }
+  })
+}
