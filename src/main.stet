@@ -192,7 +192,12 @@ fn save_report(path: Path, text: Str, source: Path, out: Path) {
     fail Failure.write_failed("{path.text()}: --report would overwrite the client's demo")
   }
 
-  save(path, text)
+  // If it's standard output, printing fills it, and saving too could put the report there twice.
+  if not is_same_file(path, standard_output) {
+    save(path, text)
+  } else if has_contents(path) {
+    fail Failure.write_failed("{path.text()}: it's standard output too, so it can't be replaced")
+  }
 }
 
 fn show(source: Path) {
@@ -270,6 +275,11 @@ fn check_apart_from_report(out: Path) {
 
 fn is_same_file(first: Path, second: Path) -> Bool {
   io.is_same_file(first, second) catch e { fail Failure.write_failed(e.unquoted()) }
+}
+
+fn has_contents(path: Path) -> Bool {
+  found = io.stat(path) catch e { fail Failure.write_failed(e.unquoted()) }
+  found is some(stat) and stat.kind is :file and stat.size > 0
 }
 
 fn read(source: Path) -> List<u8> {

@@ -54,6 +54,24 @@ expect_text err 'where the report is printed'
 "$PROGRAM" trim whole.demo --cut x --out /dev/null > /dev/null
 "$PROGRAM" draw whole.demo a --out /dev/stdout | cmp - tour/a.ppm
 
+# A report that's saved to standard output is there once, and is never just added to an older one.
+trim='trim whole.demo --cut x --out client.demo'
+"$PROGRAM" $trim > printed
+for stdout in /dev/stdout /dev/fd/1 out; do
+  expect_exit 0 "$PROGRAM" $trim --report "$stdout"
+  cmp out printed
+  code=0
+  "$PROGRAM" $trim --report "$stdout" >> out 2> err || code=$?
+  [ "$code" = 3 ]
+  expect_text err "$stdout: it's standard output too"
+  cat printed printed | cmp - out
+done
+"$PROGRAM" $trim --report /dev/stdout 2> err | cmp - printed
+cmp err /dev/null
+"$PROGRAM" trim whole.demo --cut x --out /dev/null --report /dev/null > /dev/null
+expect_exit 0 "$PROGRAM" trim whole.demo --cut x --out /dev/null --report /dev/null
+cmp out printed
+
 # A picture's whole path will do, but no path or link may lead out of the folder.
 pack_picture() {
   echo '{"screens": [{"name": "a", "picture": "'"$2"'"}]}' > tour/tour.json
