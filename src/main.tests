@@ -855,6 +855,32 @@ test "a report that can't be saved is still printed, and harms neither demo" wit
   })
 }
 
+test "whatever fails, the report is the old one, or the new one beside the new demo"
+    with scenarios {
+  with_demo(() => {
+    reported = run_command("trim whole.demo -c billing -o plain.demo").stdout
+    write_file("acme.demo", "earlier")
+    write_file("acme.txt", "earlier")
+    var result = CommandResult {}
+    simulate(() => { result = run_command("{saving_billing} acme.txt") })
+
+    if result.exit_code == 0 or read_file("acme.txt") != "earlier" {
+      expect read_file("acme.txt") == reported
+      expect bytes_of("acme.demo") == bytes_of("plain.demo")
+    }
+
+    if result.stderr.contains("acme.txt") {
+      expect result.exit_code == 3 and result.stdout == reported
+      expect bytes_of("acme.demo") == bytes_of("plain.demo")
+    }
+  })
+}
+
+test "two clients' demos and reports can be written at once" with scenarios {
+  other = "trim whole.demo --drop help -o zenith.demo --report zenith.txt"
+  with_demo(() => check_concurrent("{saving_billing} acme.txt", other))
+}
+
 // Each two letters are the grays of a square of 8x8 pixels.
 fn write_woven(name: Str, grays: Str) {
   rows = List.filled_by(8, y => {

@@ -40,7 +40,8 @@ sed -n '103,202p' report | cmp - expected
 # Drops the same screens, and routes 50 of them each to the next. The other 49 survivors are pruned.
 drops=$(seq -f '--drop s%g' 1 2 199)
 routes=$(for n in $(seq 1 2 99); do echo "--route s$n=s$((n + 1))"; done)
-timeout 30 "$PROGRAM" trim whole.demo $drops $routes --prune --out client.demo > report
+timeout 30 "$PROGRAM" trim whole.demo $drops $routes --prune --out client.demo --report saved > report
+cmp saved report
 grep -q '^Kept 51 of 200 screens' report
 [ "$(grep -c '(pruned)$' report)" = 49 ]
 {

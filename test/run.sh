@@ -72,6 +72,50 @@ cmp err /dev/null
 expect_exit 0 "$PROGRAM" trim whole.demo --cut x --out /dev/null --report /dev/null
 cmp out printed
 
+# No link gets the report into either demo, even one that leads nowhere until the demo is written.
+for link in symbolic hard; do
+  expect_exit 3 "$PROGRAM" $trim --report "$link"
+  expect_text err "$link: --report would overwrite the original demo"
+done
+cmp whole.demo original
+ln -s new.demo early
+for names in '--out new.demo --report early' '--out early --report new.demo'; do
+  expect_exit 3 "$PROGRAM" trim whole.demo --cut x $names
+  expect_text err "would overwrite the client's demo"
+  cmp new.demo client.demo
+  rm new.demo
+done
+
+# FILE may be in any folder, and a FILE that can't be used stops nothing else.
+mkdir elsewhere
+ln -s elsewhere/linked.txt linked
+for file in "$(pwd -P)/elsewhere/a b.txt" tour/../elsewhere/.hidden ./- linked; do
+  expect_exit 0 "$PROGRAM" $trim --report "$file"
+  cmp "$file" printed
+done
+ln -s loop loop
+for file in missing/report missing/ tour whole.demo/report loop "$(printf %0300d 0)" /dev/full; do
+  expect_exit 3 "$PROGRAM" trim whole.demo --cut x --out new.demo --report "$file"
+  expect_text err "$file"
+  cmp out printed
+  cmp new.demo client.demo
+  rm new.demo
+done
+
+# The saved report is whole, even if the printed one is lost or nobody reads it.
+code=0
+"$PROGRAM" $trim --report full.txt > /dev/full 2> err || code=$?
+[ "$code" = 3 ]
+cmp full.txt printed
+python3 - "$PROGRAM" $trim --report unread.txt <<'END'
+import os, subprocess, sys
+
+reader, writer = os.pipe()
+os.close(reader)
+assert subprocess.run(sys.argv[1:], stdout=writer).returncode != 0
+END
+cmp unread.txt printed
+
 # A picture's whole path will do, but no path or link may lead out of the folder.
 pack_picture() {
   echo '{"screens": [{"name": "a", "picture": "'"$2"'"}]}' > tour/tour.json
