@@ -16,7 +16,16 @@ claim before io.save(out, _, _) {
   every io.read(source, _) returned _ { io.is_same_file(source, out) returned false }
 }
 
-// A report never goes into a file that was saved, unless both are thrown away.
+// No file that was saved is saved over, as the client's demo would be by its report. That's asked
+// once the file exists, since a missing file is never the same as another.
+claim before io.save(later, _, _) {
+  after io.save(earlier, _, _) returned _ {
+    io.is_same_file(earlier, later) returned false
+      or io.is_same_file(later, null_device) returned true
+  }
+}
+
+// A report is never printed into a file that was saved, unless both are thrown away.
 claim before io.with_stdout(_) {
   every io.save(out, _, _) returned _ {
     io.is_same_file(out, standard_output) returned false
@@ -118,27 +127,43 @@ spec fn has_warned_of(checked: Demo) -> Bool {
   }
 }
 
-spec fn has_warned_of_saved_demo() -> Bool {
-  any demo.encode(written) returned file {
-    has_warned_of(written) and last io.save(_, saved, _) returned _ and saved == file
-  }
+spec fn has_saved(out: Path, file: [u8]) -> Bool {
+  any io.save(path, saved, _) returned _ { identical(path, out) and saved == file }
+}
+
+spec fn has_warned_of_saved_demo(out: Path) -> Bool {
+  any demo.encode(written) returned file { has_warned_of(written) and has_saved(out, file) }
 }
 
 fn trim_file(source: Path, request: Request, out: Path, report_file: Path?) {
-  // All that's saved is a faithful trim of the demo that was read.
-  claim before io.save(_, saved, _) {
-    any io.read(path, _) returned contents {
-      any trim.without(_, _) returned left {
-        identical(path, source)
-          and left.is_faithful(demo.decode(contents), request)
-          and saved == demo.encode(left.demo)
+  // First a faithful trim of the demo that was read is saved. Only if that works is the report.
+  claim before io.save(target, saved, _) {
+    if io.save called {
+      io.save(out, _, _) returned _ and report_file is some(path) and identical(target, path)
+    } else {
+      identical(target, out) and any io.read(path, _) returned contents {
+        any trim.without(_, _) returned left {
+          identical(path, source)
+            and left.is_faithful(demo.decode(contents), request)
+            and saved == demo.encode(left.demo)
+        }
       }
     }
   }
 
+  claim io.save.calls.size <= 2
   claim if succeeds { io.save(out, _, _) returned _ }
 
-  claim if succeeds { has_warned_of_saved_demo() }
+  claim if succeeds { has_warned_of_saved_demo(out) }
+
+  // Exactly what's printed gets to the report's file, by a save or by the printing itself.
+  claim if succeeds and report_file is some(path) {
+    io.printed() is some(printed)
+      and (has_saved(path, printed) or io.is_same_file(path, standard_output) returned true)
+  }
+
+  // Once the demo is written, nothing keeps its report from being printed.
+  claim after io.save(_, _, _) returned _ { io.with_stdout called }
 
   // The report lists just the survivors that show parts of cut or dropped screens.
   claim if succeeds {
@@ -170,6 +195,14 @@ fn trim_file(source: Path, request: Request, out: Path, report_file: Path?) {
   text = report.savings(whole, original.size, trimmed, file.size)
     + report.edits(whole, request, trimmed)
     + report.warnings(trimmed.demo.tour)
+  deliver_report(text, report_file, source, out)
+}
+
+// Prints the report, even if it can't be saved.
+fn deliver_report(text: Str, report_file: Path?, source: Path, out: Path) {
+  claim if succeeds { io.printed() == text }
+  claim every io.save(_, saved, _) returned _ { saved == text }
+  claim if fails { fails Failure.write_failed(_) }
 
   // Saving comes first, since a reader that stops early, such as `head`, ends the program.
   if report_file is some(path) {
@@ -230,7 +263,8 @@ fn draw(source: Path, name: Str, out: Path) {
 }
 
 fn pack(folder: Path, out: Path) {
-  claim if succeeds { has_warned_of_saved_demo() }
+  claim if succeeds { has_warned_of_saved_demo(out) }
+  claim io.save.calls.size <= 1
 
   check_apart_from_report(out)
   source = read_apart_from("{folder}/tour.json", out)
