@@ -63,3 +63,45 @@ I saw each of these happen. README.md or NOTES.md already allows for the first f
   twice, through `tee`, and with standard output closed. A demo read from a pipe, and trimmed twice.
 - `pack` with linked folders and pictures, odd file names, a byte order mark, and repeated or null keys.
 - 200 full-HD spreadsheets with 1,500 buttons each, which took 5 seconds to trim.
+
+## 2027-01-08, of a5878ba (a second look at the same code)
+I found no new bug. The code hasn't changed since the review above, so its bug and its questions are
+still open.
+
+### For the owner to decide
+I saw each of these happen, on generated demos. README.md or NOTES.md allows for all but the second.
+1. **Ctrl-C can leave a new demo beside the old report, with no message.** Cutting half of 200
+   scrolled pages of 1920x1080 replaced the demo after 7.5 seconds, and ended after 10.7. Stopped
+   between the two, it left a demo of 100 screens and a report that said "Kept 199 of 200". It had
+   printed nothing, so it looked as if nothing had been written. A later trim without `--report`
+   leaves the old report too. Is README.md's warning about crashes enough?
+2. **A 14 MB demo takes 10 GB of memory to trim, or to draw one screen of.** It had 1,000 screens of
+   1920x1080: one photograph (random bytes), with a full-height side panel 240 pixels wide, in another
+   color on each. `trim` took 45 seconds, and `draw` of the first screen took 12. README.md gives 0.9 GB
+   for 1,000 screens, and says only of `pack` that it holds every picture. Must this fit a laptop?
+3. **A trimmed demo can be much larger, though SPEC.md says "smaller".** Cutting one photograph of
+   1280x720, whose 40 surviving copies each changed a different 320x72 part of it, turned 7.4 MB into
+   10.9 MB. The report said that it wasn't smaller. Is that enough?
+4. **A cut page that's scrolled reaches the client with no warning,** even by just 8 pixels, which
+   keeps it on the grid of squares. Should the report look for these?
+5. **The client's file can still name what was cut.** After `--cut billing`, it held a survivor's name
+   `billing-help`, its feature `billing-addons`, and the label "Acme billing rates" of a button that
+   was already disabled. The report mentioned none of them. Should it?
+6. **A fork can get a cut refused that could have been made.** A cut screen had `next` buttons to an
+   ending and to a required screen. The redirect took the ending, as it came earlier, so the cut was
+   refused. Should the message suggest a `--route`?
+
+### What I tried
+- 600 random demos, 1 to 513 pixels wide. "Rebuilt screens" agreed with `show` before and after, and
+  every survivor drew its recorded picture. The client's file had the same bytes as packing only the
+  survivors, and two trims in turn gave the same file as one.
+- A dozen clients trimmed at once into one folder, while the original was packed again. All were right.
+- 90 trims stopped by SIGINT, SIGTERM or SIGKILL, a limit on file size, and 30 originals overwritten
+  as they were read. No output was ever a part, and the next run removed any temporary file.
+- Slips in options (`-out`, `--cut a b`, `--cut a,b`, an empty value, `--prune=false`), outputs named by
+  `/dev/fd/3`, `/dev/stdin` or `missing/../`, and report names of 255 bytes or that aren't UTF-8.
+- Screens whose names are empty, start with a dash, or have a line break, joiners or direction marks.
+  Odd PPM headers, and sides of 65,535 pixels. A refusal that names 3,000 screens.
+- Cutting half of 200 scrolled pages, 100 tables of 3840x2160, 20 pages of 1440x20000, or 100 screens
+  with 8,641 buttons each, took 9 to 15 seconds. Half of 4,000 full-HD screens took 47, and two thirds
+  of 30,000 tiny ones took 1.
