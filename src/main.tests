@@ -1005,3 +1005,166 @@ test "Zenith's demo is written though the report's folder is missing" with scena
     expect run_command("show zenith.demo") == CommandResult { stdout: listed }
   })
 }
+
+// A picture of 16x8, from the grays of its top and bottom halves.
+fn write_grainy(name: Str, halves: [Str]) {
+  grays = halves.join("")
+  write_picture(name, List.filled_by(8, y => Text(grays[16 * y..16 * (y + 1)])))
+}
+
+// A master demo, and Acme's, which has no billing. Its report replaces a file that's no demo.
+fn with_master_and_acme(scene: fn()) {
+  reported = """
+    Kept 3 of 4 screens, in 1,720 bytes, down from 2,301.
+    Removed screens (1):
+      billing
+    Redirected buttons (2):
+      home: next "Next" led to billing, now to reports
+      reports: back "Back" led to billing, now to home
+    Disabled buttons (1):
+      home: link "Billing" led to billing
+    No dead ends.
+
+    """
+  with_demo(() => {
+    write_file(
+      "crm/tour.json",
+      """
+        \{"screens": [
+          \{"name": "home", "picture": "home.ppm", "buttons": [
+            {button_json("Billing", "link", "billing", 0)},
+            {button_json("Reports", "link", "reports", 4)},
+            {button_json("Next", "next", "billing", 8)}]},
+          \{"name": "billing", "picture": "billing.ppm", "features": ["billing"], "buttons": [
+            {button_json("Back", "back", "home", 0)},
+            {button_json("Next", "next", "reports", 8)}]},
+          \{"name": "reports", "picture": "reports.ppm", "features": ["reports"], "buttons": [
+            {button_json("Back", "back", "billing", 0)},
+            {button_json("Next", "next", "sign-up", 8)}]},
+          \{"name": "sign-up", "picture": "sign-up.ppm", "required": true, "ending": true,
+            "buttons": [{button_json("Back", "back", "reports", 0)}]}]}
+        """,
+    )
+    write_grainy("home", [
+      "hfeccafhbfagchgccdabcbgbeddgbedgefadagaghcadgbabddfabcabhdgbgdbc",
+      "caaeceabgdcafbfbfhdgdagfagbddhefbeebaagghfdbgdbgffceceaacecbcaaa",
+    ])
+    write_grainy("billing", [
+      "hdgeafechecbebbghcgcehfbaeccbcdadchhgbchebagebebdcbbhhahaafdhdfh",
+      "dabaggbbdacbbafhhabfbfahhcghcbfdhcddbbabbbfbahdfbdaedaheabgaehfd",
+    ])
+    write_grainy("reports", [
+      "aeceacfgaebafhdgfhfggdbeehhhhgcfgafbcfaddfcbfhgdfbaghdfbhaedbdaf",
+      "abcfcbgggcffedfgcccaeaehgbeechhdcfcfaefacbhcfdcgddgaafhfafghgdbc",
+    ])
+    write_grainy("sign-up", [
+      "bfedhcafdcaadfecfegabgdhhafccdgcgagceghcbheeffadahebdadhbeeedacg",
+      "efffcacdbadaehffbbggcadcgfdfgacfeheeggbafdgefhfbgcbbfghaegbgedhc",
+    ])
+    expect run_command("pack crm --out whole.demo")
+      == CommandResult { stdout: "4 screens of 16x8, in 2,301 bytes.\nNo dead ends.\n" }
+    write_file("notes.demo", "CLK is the name of our product.\n")
+    expect run_command("trim whole.demo --cut billing --out acme.demo --report notes.demo")
+      == CommandResult { stdout: reported }
+    expect read_file("notes.demo") == reported
+    scene()
+  })
+}
+
+fn spared(file: Str, reported: Str) -> CommandResult {
+  CommandResult { ..failed(3, "{file}: --report would overwrite a demo"), stdout: reported }
+}
+
+test "trimming Acme's demo again can't put the report over the master" with scenarios {
+  reported = """
+    Kept 2 of 3 screens, in 1,151 bytes, down from 1,720.
+    Removed screens (1):
+      reports
+    Redirected buttons (2):
+      home: next "" led to reports, now to sign-up
+      sign-up: back "Back" led to reports, now to home
+    Disabled buttons (1):
+      home: link "Reports" led to reports
+    No dead ends.
+
+    """
+  listed = """
+    4 screens of 16x8, in 2,301 bytes.
+    home, stored whole
+      link "Billing" -> billing
+      link "Reports" -> reports
+      next "Next" -> billing
+    billing (#billing), stored whole
+      back "Back" -> home
+      next "Next" -> reports
+    reports (#reports), stored whole
+      back "Back" -> billing
+      next "Next" -> sign-up
+    sign-up (required, ending), stored whole
+      back "Back" -> reports
+    No dead ends.
+
+    """
+  with_master_and_acme(() => {
+    expect run_command("trim acme.demo --cut reports --out small.demo --report whole.demo")
+      == spared("whole.demo", reported)
+    expect run_command("show whole.demo") == CommandResult { stdout: listed }
+  })
+}
+
+test "swapping --out and --report leaves Acme's demo as it was" with scenarios {
+  reported = """
+    Kept 3 of 4 screens, in 1,724 bytes, down from 2,301.
+    Removed screens (1):
+      reports
+    Redirected buttons (2):
+      billing: next "Next" led to reports, now to sign-up
+      sign-up: back "Back" led to reports, now to billing
+    Disabled buttons (1):
+      home: link "Reports" led to reports
+    No dead ends.
+
+    """
+  listed = """
+    3 screens of 16x8, in 1,720 bytes.
+    home, stored whole
+      link "" -> (disabled)
+      link "Reports" -> reports
+      next "" -> reports
+    reports (#reports), stored whole
+      back "" -> home
+      next "Next" -> sign-up
+    sign-up (required, ending), stored whole
+      back "Back" -> reports
+    No dead ends.
+
+    """
+  with_master_and_acme(() => {
+    expect run_command("trim whole.demo --cut reports --out acme.txt --report acme.demo")
+      == spared("acme.demo", reported)
+    expect run_command("show acme.demo") == CommandResult { stdout: listed }
+  })
+}
+
+test "a damaged demo isn't replaced by a report either" with scenarios {
+  reported = """
+    Kept 2 of 4 screens, in 1,151 bytes, down from 2,301.
+    Removed screens (2):
+      billing
+      reports
+    Redirected buttons (2):
+      home: next "Next" led to billing, now to sign-up
+      sign-up: back "Back" led to reports, now to home
+    Disabled buttons (2):
+      home: link "Billing" led to billing
+      home: link "Reports" led to reports
+    No dead ends.
+
+    """
+  with_master_and_acme(() => {
+    write_file("torn.demo", "CLKDEMO\u{1}and the rest was lost")
+    options = "--cut billing --cut reports --out zenith.demo --report torn.demo"
+    expect run_command("trim whole.demo {options}") == spared("torn.demo", reported)
+    expect run_command("show torn.demo") == failed(2, "torn.demo: it's damaged or incomplete")
+  })
+}
