@@ -25,6 +25,23 @@ claim before io.save(later, _, _) {
   }
 }
 
+// Whether this was seen to be no ordinary file, or one that doesn't begin as a demo does.
+spec fn is_seen_to_be_no_demo(path: Path) -> Bool {
+  (any io.stat(looked_at) returned found {
+    identical(looked_at, path) and not (found is some(stat) and stat.kind is :file)
+  })
+    or every contents: List<u8> {
+      if io.holds(path.display(), contents) { not contents.starts_with("CLKDEMO") }
+    }
+}
+
+// Nothing replaces a demo but the demo or the picture that --out asks for.
+claim before io.save(target, saved, _) {
+  (any demo.encode(_) returned file { saved == file })
+    or (any ppm.encode(_) returned file { saved == file })
+    or is_seen_to_be_no_demo(target)
+}
+
 // A report is never printed into a file that was saved, unless both are thrown away.
 claim before io.with_stdout(_) {
   every io.save(out, _, _) returned _ {

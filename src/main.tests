@@ -1,5 +1,6 @@
 // These tests run the real main on a simulated machine.
 import crc
+import file_details
 import server/scenarios {
   CommandResult, check_all_or_nothing, check_concurrent, read_file, read_file_bytes, run_command,
   write_file,
@@ -1166,5 +1167,35 @@ test "a damaged demo isn't replaced by a report either" with scenarios {
     options = "--cut billing --cut reports --out zenith.demo --report torn.demo"
     expect run_command("trim whole.demo {options}") == spared("torn.demo", reported)
     expect run_command("show torn.demo") == failed(2, "torn.demo: it's damaged or incomplete")
+  })
+}
+
+test "a report replaces FILE unless it begins as a demo does, whatever follows" (rest: List<u8>)
+    with scenarios {
+  start: Str = each("", "CLKDEM", "clkdemo", " CLKDEMO", "CLKDEMO", "CLKDEMO\u{1}", "CLKDEMO\u{2}")
+  older = concat([start, rest])
+  with_demo(() => {
+    write_file("older", older)
+    plain = run_command("trim whole.demo -c billing -o plain.demo")
+    result = run_command("{saving_billing} older")
+    expect bytes_of("acme.demo") == bytes_of("plain.demo")
+    if older.starts_with("CLKDEMO") {
+      expect result == spared("older", plain.stdout) and bytes_of("older") == older
+    } else {
+      expect result == plain and read_file("older") == plain.stdout
+    }
+  })
+}
+
+test "a FILE that can be written but not read may be a demo, so it stays" with scenarios {
+  older: Str = each("", "an older report\n", "CLKDEMO")
+  with_demo(() => {
+    write_file("acme.txt", older)
+    file_details.chmod("acme.txt", 0x80)
+    plain = run_command("trim whole.demo -c billing -o plain.demo")
+    expect run_command("{saving_billing} acme.txt")
+      == CommandResult { ..failed(3, "acme.txt: access is denied"), stdout: plain.stdout }
+    expect bytes_of("acme.demo") == bytes_of("plain.demo")
+    expect read_file("acme.txt") == older
   })
 }

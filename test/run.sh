@@ -86,6 +86,23 @@ for names in '--out new.demo --report early' '--out early --report new.demo'; do
   rm new.demo
 done
 
+# Nor does any name get it into a third demo.
+cp original other
+ln -s other other-symbolic
+ln other other-hard
+for file in other other-symbolic other-hard /dev/fd/3; do
+  expect_exit 3 "$PROGRAM" $trim --report "$file" 3>> other
+  expect_text err "$file: --report would overwrite a demo"
+  cmp out printed
+  cmp "$file" original 3< other
+done
+
+# A pipe isn't read to see if it's a demo, which would wait forever.
+timeout 10 "$PROGRAM" $trim --report /dev/stderr 2>&1 > /dev/null | cmp - printed
+mkfifo pipe
+expect_exit 3 timeout 10 "$PROGRAM" $trim --report pipe
+cmp out printed
+
 # FILE may be in any folder, and a FILE that can't be used stops nothing else.
 mkdir elsewhere
 ln -s elsewhere/linked.txt linked
