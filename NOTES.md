@@ -1,10 +1,7 @@
 # Notes
 
 ## Open questions about the spec
-- **Should a `--report` that names the original or the client's demo stop the whole command?** FILE
-  may have any name, but rules 7 and 9 come first. So it counts as a FILE that can't be written: the
-  demo is written, the report is printed, and the exit code is 3. An `--out` that names the original
-  gets 2, and nothing is written.
+None.
 
 ## Rules that must always hold
 A removed screen is one that's cut, dropped or pruned.
@@ -27,6 +24,7 @@ A removed screen is one that's cut, dropped or pruned.
     and every click on them leads where it would have.
 14. Neither the order of the options nor giving one twice changes the file or the report.
 15. A saved report is, byte for byte, the one that was printed for the demo that was written.
+16. A report never replaces a demo.
 
 ## Other rules
 - Where a removed screen forks, a redirect takes the nearer survivor, or the earlier of two as near,
@@ -44,7 +42,8 @@ A removed screen is one that's cut, dropped or pruned.
 - `show` marks a button that can't be clicked as `(covered)`.
 - Dead ends are reported whether or not the cut caused them. In a tour with no ending, every screen
   that can be reached is one.
-- `--out` replaces a file that's already there, unless it's one of the command's inputs.
+- `--out` replaces a file that's already there, unless it's one of the command's inputs. Then the
+  exit code is 2, and nothing is written.
 - `trim` and `pack` refuse an `--out` that's also their standard output, unless both are /dev/null.
 - The report is saved after the demo and before it's printed, so it's kept whole even if the
   printing is cut short, as by `| head`.

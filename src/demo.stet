@@ -9,7 +9,8 @@ import ./film { Film }
 import ./picture { Picture }
 import ./tour { Tour }
 
-const signature = "CLKDEMO\u{1}"
+pub const mark = "CLKDEMO"  // A demo of any version begins with this.
+const signature = mark + "\u{1}"
 const checksum_size = 4
 
 // Screen `n` of the tour is drawn by frame `n` of the film.

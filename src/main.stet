@@ -242,6 +242,11 @@ fn save_report(path: Path, text: Str, source: Path, out: Path) {
     fail Failure.write_failed("{path.text()}: --report would overwrite the client's demo")
   }
 
+  has_demo = is_demo(path) catch e { fail Failure.write_failed(e.unquoted()) }
+  if has_demo {
+    fail Failure.write_failed("{path.text()}: --report would overwrite a demo")
+  }
+
   // If it's standard output, printing fills it, and saving too could put the report there twice.
   if not is_same_file(path, standard_output) {
     save(path, text)
@@ -327,6 +332,13 @@ fn check_apart_from_report(out: Path) {
 fn is_same_file(first: Path, second: Path) -> Bool {
   io.is_same_file(first, second) catch e { fail Failure.write_failed(e.unquoted()) }
 }
+
+// Even a damaged demo counts. Only an ordinary file is read, since a pipe would lose those bytes.
+fn is_demo(path: Path) -> Bool {
+  is_ordinary(path) and io.open(path).read_exact(0, demo.mark.size) == demo.mark.bytes
+}
+
+fn is_ordinary(path: Path) -> Bool { io.stat(path) is some(stat) and stat.kind is :file }
 
 fn has_contents(path: Path) -> Bool {
   found = io.stat(path) catch e { fail Failure.write_failed(e.unquoted()) }
