@@ -133,6 +133,13 @@ assert subprocess.run(sys.argv[1:], stdout=writer).returncode != 0
 END
 cmp unread.txt printed
 
+# Printing into the original would damage it.
+code=0
+"$PROGRAM" $trim >> whole.demo 2> err || code=$?
+cmp whole.demo original
+[ "$code" = 2 ]
+expect_text err 'whole.demo: standard output would be printed into it'
+
 # A picture's whole path will do, but no path or link may lead out of the folder.
 pack_picture() {
   echo '{"screens": [{"name": "a", "picture": "'"$2"'"}]}' > tour/tour.json
