@@ -25,14 +25,10 @@ claim before io.save(later, _, _) {
   }
 }
 
-// Whether this was seen to be no ordinary file, or one that doesn't begin as a demo does.
 spec fn is_seen_to_be_no_demo(path: Path) -> Bool {
-  (any io.stat(looked_at) returned found {
-    identical(looked_at, path) and not (found is some(stat) and stat.kind is :file)
-  })
-    or every contents: List<u8> {
-      if io.holds(path.display(), contents) { not contents.starts_with("CLKDEMO") }
-    }
+  is_ordinary(path) returned false or every contents: List<u8> {
+    if io.holds(path.display(), contents) { not contents.starts_with("CLKDEMO") }
+  }
 }
 
 // Nothing replaces a demo but the demo or the picture that --out asks for.
@@ -50,12 +46,30 @@ claim before io.with_stdout(_) {
   }
 }
 
+// Whether the stream is known to be none of the ordinary files that were read.
+spec fn misses_inputs(stream: Path) -> Bool {
+  every io.read(source, _) returned _ {
+    io.is_same_file(source, stream) returned false or is_ordinary(source) returned false
+  }
+}
+
+// Neither a report nor a message is printed into an input, and if one would be, nothing is saved.
+claim before io.with_stdout(_) { misses_inputs(standard_output) }
+claim before io.report(_, _) { misses_inputs(standard_error) }
+
+claim before io.save(_, _, _) {
+  misses_inputs(standard_output) and misses_inputs(standard_error)
+}
+
 claim before io.save(_, _, _) { io.with_stdout never called }
 
 claim never uses files except [files.read, io.save]
 claim never uses Stdout except [cli.read, cli.report, io.with_stdout]
+claim never uses Log except [cli.report, io.report]
+claim never uses Stderr except [cli.report]
 
 const standard_output: Path = "/dev/stdout"
+const standard_error: Path = "/dev/stderr"
 const null_device: Path = "/dev/null"
 
 // Cuts features out of a recorded click-through demo.
