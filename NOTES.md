@@ -1,7 +1,9 @@
 # Notes
 
 ## Open questions about the spec
-None.
+- **What should `--report other.demo >> other.demo` do, or the same with `2>>`?** A FILE that's a demo
+  gets exit code 3 and a printed report, but here the printing would damage it. Rules 16 and 17 come
+  first, so that demo counts as an input: the exit code is 2, and nothing is written.
 
 ## Rules that must always hold
 A removed screen is one that's cut, dropped or pruned.
@@ -25,6 +27,7 @@ A removed screen is one that's cut, dropped or pruned.
 14. Neither the order of the options nor giving one twice changes the file or the report.
 15. A saved report is, byte for byte, the one that was printed for the demo that was written.
 16. A report never replaces a demo.
+17. Nothing is printed into a file that the command read.
 
 ## Other rules
 - Where a removed screen forks, a redirect takes the nearer survivor, or the earlier of two as near,
@@ -48,7 +51,9 @@ A removed screen is one that's cut, dropped or pruned.
 - The report is saved after the demo and before it's printed, so it's kept whole even if the
   printing is cut short, as by `| head`.
 - A `--report` that's also standard output gets the report once, by printing. If that's a file with
-  something in it already, as after `>>`, it counts as a FILE that can't be written.
+  something in it already, as after `>>`, it counts as a FILE that can't be written, unless it's a demo.
+- `pack`'s inputs are tour.json and every picture that it names, even if `pack` would stop at a
+  mistake before it read that picture.
 - `--out` and `--report` may both be /dev/null.
 - `pack` refuses a name in tour.json that it doesn't know, two screens with one name, a button past
   a screen's edge, and a picture that's outside the folder or has `..` in its path.

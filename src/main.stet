@@ -120,8 +120,8 @@ Trim is cli.Cli {
 
 Output is cli.Cli { out as "-o --out" }
 
-// Each case holds the message for the user.
-type Failure = refused(Text) | bad_input(Text) | write_failed(Text)
+// Each Text is the message for the user. There's none if it would be printed into an input.
+type Failure = refused(Text) | bad_input(Text) | write_failed(Text) | stderr_is_input
 
 fn main() -> u8 {
   options = cli.read<Options>("demotrim") catch e { return cli.report(e) }
@@ -130,6 +130,7 @@ fn main() -> u8 {
       :refused(message) => report_error(1, "refused: {message}")
       :bad_input(message) => report_error(2, message)
       :write_failed(message) => report_error(3, message)
+      :stderr_is_input => 2
     }
   }
 
@@ -142,8 +143,11 @@ fn report_error(exit_code: u8, message: Str) -> u8 {
 
 fn run(command: Command) {
   match command {
-    :trim(source, options) =>
-      trim_file(source.path(), options.request(), options.out.path(), options.report?.path())
+    :trim(source, options) => {
+      report_file = options.report?.path()
+      check_streams_ahead(trim_inputs(source.path(), report_file))
+      trim_file(source.path(), options.request(), options.out.path(), report_file)
+    }
     :show(source) => show(source.path())
     :draw(source, screen, output) => draw(source.path(), screen, output.out.path())
     :pack(folder, output) => pack(folder.path(), output.out.path())
@@ -164,6 +168,13 @@ spec fn has_saved(out: Path, file: [u8]) -> Bool {
 
 spec fn has_warned_of_saved_demo(out: Path) -> Bool {
   any demo.encode(written) returned file { has_warned_of(written) and has_saved(out, file) }
+}
+
+// The report's file is read to see if it's a demo. One that is has to stay as it was.
+fn trim_inputs(source: Path, report_file: Path?) -> List<Path> {
+  path = report_file else return [source]
+  has_demo = is_demo(path) catch _ { false }  // `save_report` meets this failure, and reports it.
+  if has_demo { [source, path] } else { [source] }
 }
 
 fn trim_file(source: Path, request: Request, out: Path, report_file: Path?) {
@@ -277,6 +288,7 @@ fn show(source: Path) {
   }
 
   file = read(source)
+  check_apart_from_stdout(source)
   shown = decode(file, source)
   print(report.summary(shown, file.size) + report.contents(shown) + report.warnings(shown.tour))
 }
@@ -302,8 +314,11 @@ fn pack(folder: Path, out: Path) {
   claim if succeeds { has_warned_of_saved_demo(out) }
   claim io.save.calls.size <= 1
 
+  tour_file: Path = "{folder}/tour.json"
+  source = read(tour_file)
+  check_streams_ahead([tour_file] + picture_paths(folder, source))
   check_apart_from_report(out)
-  source = read_apart_from("{folder}/tour.json", out)
+  check_apart_from_outputs(tour_file, out)
   packed = recording.pack(
     source,
     name => load_picture(folder, name, out),
@@ -316,6 +331,11 @@ fn pack(folder: Path, out: Path) {
   print(report.summary(packed, file.size) + report.warnings(packed.tour))
 }
 
+// A name that leads out of the folder is left for `load_picture` to refuse.
+fn picture_paths(folder: Path, source: [u8]) -> List<Path> {
+  recording.picture_names(source).filter_map(name => folder.resolve_inside(name) catch _ { none })
+}
+
 fn load_picture(folder: Path, name: Str, out: Path) -> Picture {
   path = folder.resolve_inside(name) catch e { fail Failure.bad_input("{name}: {e}") }
   file = read_apart_from(path, out)
@@ -326,14 +346,43 @@ fn decode(file: [u8], source: Path) -> Demo {
   demo.decode(file) catch e { fail Failure.bad_input("{source.text()}: {e.message}") }
 }
 
-// Reads an input, unless saving `out` would replace it.
+// Reads an input, unless printing or saving `out` would change it.
 fn read_apart_from(source: Path, out: Path) -> List<u8> {
   file = read(source)
+  check_apart_from_outputs(source, out)
+  file
+}
+
+fn check_apart_from_outputs(source: Path, out: Path) {
+  check_apart_from_stdout(source)
   if is_same_file(source, out) {
     fail Failure.bad_input("--out would overwrite {source.text()}")
   }
+}
 
-  file
+// Checks inputs that haven't been read yet, so that no message about something else goes into one.
+// A path that can't be looked up is left for the reading to report.
+fn check_streams_ahead(inputs: [Path]) {
+  files = inputs.filter(input => is_ordinary(input) catch _ { false })
+  for file in files { check_apart_from_stderr(file) }
+  for file in files { check_apart_from_stdout(file) }
+}
+
+fn check_apart_from_stderr(source: Path) {
+  if is_printed_into(source, standard_error) { fail Failure.stderr_is_input }
+}
+
+fn check_apart_from_stdout(source: Path) {
+  if is_printed_into(source, standard_output) {
+    fail Failure.bad_input("{source.text()}: standard output would be printed into it")
+  }
+}
+
+// Only an ordinary file counts, since printing does no harm to a terminal or a pipe that's read.
+fn is_printed_into(source: Path, stream: Path) -> Bool {
+  (is_ordinary(source) and io.is_same_file(source, stream)) catch e {
+    fail Failure.bad_input(e.unquoted())
+  }
 }
 
 // A report would damage the demo, and would tell the client what was removed.
@@ -360,6 +409,7 @@ fn has_contents(path: Path) -> Bool {
 }
 
 fn read(source: Path) -> List<u8> {
+  check_apart_from_stderr(source)
   io.read(source) catch e { fail Failure.bad_input(e.unquoted()) }
 }
 

@@ -55,6 +55,16 @@ spec fn RecordedButton.describes(self, button: Button, screens: [RecordedScreen]
     }
 }
 
+// Just the pictures of a recording, which can be read even if the rest has mistakes.
+data Album is Json { screens: List<AlbumEntry> }
+data AlbumEntry { picture: Text? }
+
+// The pictures that a recording names, or none if it's too broken to tell. `pack` then says why.
+pub fn picture_names(source: [u8]) -> List<Text> {
+  album = json.decode<Album>(source) catch _ { return [] }
+  album.screens.filter_map(screen => screen.picture)
+}
+
 // `load` is given each picture's name, as it's written in the recording.
 pub fn pack<E>(source: [u8], load: fn(Str) -> Picture fails E) -> Demo {
   claim if succeeds { result.tour.has_distinct_names() }

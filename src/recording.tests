@@ -43,3 +43,10 @@ test "a feature that a cut would miss is refused" {
   expect mistake_in(sample.replace("features", "feature")).contains("feature isn't allowed here")
   expect mistake_in(sample.replace(`["x"]`, `["X"]`)).contains("a feature's name has only")
 }
+
+test "the pictures are named even if something else is wrong" {
+  source = each(sample, sample.replace("features", "feature"), sample.replace(`"y": 0`, `"y": -1`))
+  expect picture_names(source) == ["aa", "ab"]
+}
+
+expect picture_names(sample[..20]).is_empty()
