@@ -193,6 +193,13 @@ fn trim_file(source: Path, request: Request, out: Path, report_file: Path?) {
     }
   }
 
+  // The whole report is worked out before anything is saved, so Ctrl-C can't find it half done.
+  claim before io.save(_, _, _) { report.of_trim returned _ }
+  claim report.of_trim.calls.size <= 1
+  claim if succeeds {
+    any report.of_trim(_, _, _, _, _) returned text { io.printed() == text }
+  }
+
   claim io.save.calls.size <= 2
   claim if succeeds { io.save(out, _, _) returned _ }
 
@@ -234,9 +241,7 @@ fn trim_file(source: Path, request: Request, out: Path, report_file: Path?) {
   trimmed = trim.without(whole, request) catch e { fail Failure.refused(report.refusal(e)) }
   file = demo.encode(trimmed.demo)
   save(out, file)
-  text = report.savings(whole, original.size, trimmed, file.size)
-    + report.edits(whole, request, trimmed)
-    + report.warnings(trimmed.demo.tour)
+  text = report.of_trim(whole, original.size, request, trimmed, file.size)
   deliver_report(text, report_file, source, out)
 }
 

@@ -47,7 +47,29 @@ pub fn refusal(reason: Refusal) -> Text {
   "{problem}: {names.join(", ")}"
 }
 
-pub fn savings(whole: Demo, whole_size: Size, trimmed: Trimmed, trimmed_size: Size) -> Text {
+// All that `trim` reports. The sizes are those of the two demos' files.
+pub fn of_trim(
+  whole: Demo,
+  whole_size: Size,
+  request: Request,
+  trimmed: Trimmed,
+  trimmed_size: Size,
+) -> Text {
+  proved require whole.tour.is_selection(trimmed.kept)
+  claim any parts_shown(_, _, _) returned listed_parts {
+    result.contains(listed_parts) and lists_glimpses(listed_parts, whole, request, trimmed.kept)
+  }
+
+  claim any warnings(_) returned ending {
+    result.ends_with(ending) and utf8_chars(ending) == as_printed(due_warnings(trimmed.demo.tour))
+  }
+
+  savings(whole, whole_size, trimmed, trimmed_size)
+    + edits(whole, request, trimmed)
+    + warnings(trimmed.demo.tour)
+}
+
+fn savings(whole: Demo, whole_size: Size, trimmed: Trimmed, trimmed_size: Size) -> Text {
   screens = "{trimmed.kept.size.with_commas()} of {whole.tour.screens.size.with_noun("screen")}"
   comparison = if trimmed_size < whole_size { "down from" } else { "which isn't smaller than" }
   "Kept {screens}, in {trimmed_size.with_noun("byte")}, {comparison} {whole_size.with_commas()}.\n"
