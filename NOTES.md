@@ -28,6 +28,7 @@ A removed screen is one that's cut, dropped or pruned.
 15. A saved report is, byte for byte, the one that was printed for the demo that was written.
 16. A report never replaces a demo.
 17. Nothing is printed into a file that the command read.
+18. Stopped while it's still working anything out, `trim` leaves the demo and the report as they were.
 
 ## Other rules
 - Where a removed screen forks, a redirect takes the nearer survivor, or the earlier of two as near,

@@ -240,8 +240,13 @@ fn trim_file(source: Path, request: Request, out: Path, report_file: Path?) {
   whole = decode(original, source)
   trimmed = trim.without(whole, request) catch e { fail Failure.refused(report.refusal(e)) }
   file = demo.encode(trimmed.demo)
-  save(out, file)
   text = report.of_trim(whole, original.size, request, trimmed, file.size)
+  prove any report.parts_shown(_, _, _) returned parts {
+    text.contains(parts)
+      and report.lists_glimpses(parts, demo.decode(original), request, trimmed.kept)
+  }
+
+  save(out, file)
   deliver_report(text, report_file, source, out)
 }
 
