@@ -1,0 +1,21 @@
+#!/usr/bin/env python3
+# Measures the memory that long demos take. Run it by hand on four cores, in an empty folder, with
+# the built program in PROGRAM. Packing takes 10 GB of memory, and the pictures 6 GB of disk.
+import pathlib, sys
+
+sys.path.insert(0, str(pathlib.Path(__file__).parent.parent / "test"))
+from demos import costs, photograph
+
+
+def check(decorate):
+    for command, cost in costs(1000, 1920, 1080, photograph, decorate).items():
+        case = f"{command} of {decorate.__name__} took {cost.megabytes:.0f} MB"
+        print(case)
+        assert cost.megabytes < (2800 if command == "trim" else 950), case
+
+
+def side_panel(rng, page):
+    page.fill(0, 0, 240, page.height)
+
+
+check(side_panel)
