@@ -18,4 +18,18 @@ def side_panel(rng, page):
     page.fill(0, 0, 240, page.height)
 
 
-check(side_panel)
+def thin_lines(rng, page):
+    for _ in range(4):
+        x = rng.randrange(page.width)
+        page.fill(x, 0, x + 1, page.height)
+
+
+def speck_in_each_row(rng, page):
+    for y in range(page.height):
+        x = rng.randrange(page.width)
+        page.fill(x, y, x + 1, y + 1)
+
+
+# Each of these changes every row of every screen, and adds little to the file.
+for decorate in [side_panel, thin_lines, speck_in_each_row]:
+    check(decorate)
