@@ -2,17 +2,20 @@
 //
 // This only estimates, by comparing hashes of small cells. A poor choice costs bytes, and can't
 // change a pixel.
+import parallel
 import splitmix
 import ./geometry { Dimensions }
 import ./picture { Picture }
-import ./runs
+import ./runs { Run }
+import ./scan { Scan }
 
 const cell_width = 64
 const cell_height = 16
 const cells_per_batch = 256  // A comparison can give up after each batch.
 
-// For each cell of a picture, a hash of its pixels and how many runs it takes.
-type Survey { hashes: List<u32>, run_counts: List<u16> }
+// For each cell of a picture, from the line `top` down, a hash of its pixels and how many runs it
+// takes.
+type Survey { top: Size, columns: Size, hashes: List<u32>, run_counts: List<u16> }
 
 // A base is none where a white screen is as good as any earlier picture.
 pub fn choose(dimensions: Dimensions, pictures: [Picture]) -> List<Size?> {
@@ -22,8 +25,24 @@ pub fn choose(dimensions: Dimensions, pictures: [Picture]) -> List<Size?> {
     if choice is some(base) { base < index }
   }
 
-  blank = survey(Picture.blank(dimensions))
-  surveys = pictures.map(picture => survey(picture))
+  choose_by(dimensions, pictures.map(picture => survey(picture)))
+}
+
+// The same, for the pictures that these frames draw. A base is a position in `frames`.
+pub fn choose_for_frames(scanned: Scan, frames: [Size]) -> List<Size?> {
+  claim result.size == frames.size
+  claim every index, choice in result {
+    if choice is some(base) { base < index }
+  }
+
+  choose_by(scanned.film.dimensions, survey_frames(scanned, frames))
+}
+
+fn choose_by(dimensions: Dimensions, surveys: [Survey]) -> List<Size?> {
+  white_row = runs.pack(runs.white_line(dimensions.width))
+  var blank = Survey.of_lines(dimensions.width, 0, dimensions.height)
+  for y in 0..dimensions.height { blank.add(white_row, y) }
+
   List.filled_by(surveys.size, index => cheapest(surveys[index], blank, surveys[..index]))
 }
 
@@ -71,27 +90,63 @@ simd fn batch_cost(wanted: [u32], base: [u32], run_counts: [u16]) -> u32 {
 }
 
 fn survey(picture: Picture) -> Survey {
-  columns = picture.dimensions.width.ceil_div(cell_width)
-  cell_count = columns * picture.dimensions.height.ceil_div(cell_height)
-  var hashes = List.filled(cell_count, u32(0)), run_counts = List.filled(cell_count, u16(0))
-  for y, row in picture.rows {
-    var x = 0
-    for run in row.value {
-      ink = scrambled(y << 24 | Int(runs.color_of(run))) | 1
-      run_end = x + runs.length_of(run)
-      while x < run_end {
-        end = min(run_end, (x / cell_width + 1) * cell_width)
-        cell = y / cell_height * columns + x / cell_width
+  var whole = Survey.of_lines(picture.dimensions.width, 0, picture.dimensions.height)
+  for y, row in picture.rows { whole.add(row.value, y) }
 
-        // These differences add up the same wherever a stretch of one color was split into runs.
-        hashes[cell] = hashes[cell] +% ink *% (scrambled(end) -% scrambled(x))
-        run_counts[cell] += 1
-        x = end
-      }
+  whole
+}
+
+// Surveys each row of cells by itself, for all the frames at once.
+fn survey_frames(scanned: Scan, frames: [Size]) -> List<Survey> {
+  claim result.size == frames.size
+
+  Dimensions { width, height } = scanned.film.dimensions
+  bands = parallel.filled_by(height.ceil_div(cell_height), band => {
+    (top, bottom) = (band * cell_height, min((band + 1) * cell_height, height))
+    var parts = List.filled(frames.size, Survey.of_lines(width, top, bottom))
+    for y in top..bottom {
+      lines = scanned.lines(y)
+      for at, edit part in parts { part.add(runs.pack(lines[frames[at]].value), y) }
+    }
+
+    parts
+  })
+
+  List.filled_by(frames.size, at => Survey {
+    ..bands[0][at],
+    hashes: bands.flat_map(parts => parts[at].hashes),
+    run_counts: bands.flat_map(parts => parts[at].run_counts),
+  })
+}
+
+// An empty survey of the lines from `top` to just before `bottom`.
+fn Survey.of_lines(width: Size, top: Size, bottom: Size) -> Survey {
+  columns = width.ceil_div(cell_width)
+  cell_count = columns * (bottom - top).ceil_div(cell_height)
+  Survey {
+    top,
+    columns,
+    hashes: List.filled(cell_count, u32(0)),
+    run_counts: List.filled(cell_count, u16(0)),
+  }
+}
+
+fn Survey.add(edit self, row: [Run], y: Size) {
+  first_cell = (y - @top) / cell_height * @columns
+  var x = 0
+  for run in row {
+    ink = scrambled(y << 24 | Int(runs.color_of(run))) | 1
+    run_end = x + runs.length_of(run)
+    while x < run_end {
+      end = min(run_end, (x / cell_width + 1) * cell_width)
+      cell = first_cell + x / cell_width
+
+      // These differences add up the same wherever a stretch of one color was split into runs.
+      @hashes[cell] = @hashes[cell] +% ink *% (scrambled(end) -% scrambled(x))
+      @run_counts[cell] += 1
+      x = end
     }
   }
-
-  Survey { hashes, run_counts }
 }
 
 fn scrambled(n: Size) -> u32 { u32.wrap(splitmix.mix(u64(n))) }

@@ -1,7 +1,9 @@
 // Finds a few rectangles that cover every difference between two pictures.
+import parallel
 import ./geometry { Area, Coordinate, covers, longest_side }
 import ./picture { Picture }
 import ./runs { Color }
+import ./scan { Scan }
 
 // These trade the number of rectangles against their size. Any values would give a right answer.
 const widest_gap = 32  // Changes in a row that are this close share a rectangle.
@@ -33,6 +35,32 @@ pub fn changed_areas(before: Picture, after: Picture) -> List<Area> {
   }
 
   areas
+}
+
+// The same, for each frame of `afters` and the one in its place in `befores`, where none is white.
+pub fn changed_areas_of_frames(
+  scanned: Scan,
+  befores: [Size?],
+  afters: [Size],
+) -> List<List<Area>> {
+  require befores.size == afters.size
+
+  blank = runs.white_line(scanned.film.dimensions.width)
+  spans = parallel.filled_by(scanned.film.dimensions.height, y => {
+    lines = scanned.lines(y)
+    List.filled_by(afters.size, at => {
+      before = if befores[at] is some(index) { lines[index].value[..] } else { blank[..] }
+      after = lines[afters[at]].value[..]
+      if before == after { [] } else { changed_spans(before, after, y) }
+    })
+  })
+
+  parallel.filled_by(afters.size, at => {
+    var areas = List<Area>()
+    for line in spans { add_all(edit areas, line[at]) }
+
+    areas
+  })
 }
 
 // The changes in row `y`, as areas that are one pixel high.

@@ -4,6 +4,7 @@ import ./changes
 import ./geometry { Dimensions }
 import ./picture { Patch, Picture }
 import ./runs { Color, expanded }
+import ./scan { Scan }
 
 // Patches that are painted, in order, over an earlier frame, or over white if there's no base.
 pub data Frame { base: Size?, patches: List<Patch> }
@@ -32,6 +33,10 @@ pub spec fn Film.draws(self, index: Int, picture: Picture) -> Bool {
   picture.dimensions == @dimensions and every x: Int {
     every y: Int { picture.color_at(x, y) == @color_at(index, x, y) }
   }
+}
+
+pub spec fn Film.draws_line(self, index: Int, y: Int, line: [Color]) -> Bool {
+  line.size == @dimensions.width and every x, color in line { color == @color_at(index, x, y) }
 }
 
 // Returns the picture of each frame.
@@ -80,8 +85,8 @@ pub spec fn Film.hides_nothing(self) -> Bool {
   }
 }
 
-// Returns a film of just these frames. It's made from their pictures and reuses no stored patch,
-// since a patch can hold pixels that a later one covers.
+// Returns the film that `Film.of` would make of these frames' pictures, without holding those. It
+// reuses no stored patch, since a patch can hold pixels that a later one covers.
 pub fn Film.keep(self, kept: [Size]) -> Film {
   require every index in kept { index < @frames.size }
   claim result.dimensions == @dimensions and result.frames.size == kept.size
@@ -93,8 +98,14 @@ pub fn Film.keep(self, kept: [Size]) -> Film {
 
   claim result.hides_nothing()
 
-  pictures = @draw()
-  Film.of(@dimensions, kept.map(index => pictures[index]))
+  scanned = Scan.of(self)
+  chosen = bases.choose_for_frames(scanned, kept)
+  unders = chosen.map(choice => choice.map(base => kept[base]))
+  patches = scanned.crop(kept, changes.changed_areas_of_frames(scanned, unders, kept))
+  var frames = List<Frame>()
+  for now, own in take patches { frames.push(Frame { base: chosen[now], patches: own }) }
+
+  Film { dimensions: @dimensions, frames }
 }
 
 pub fn Film.of(dimensions: Dimensions, pictures: [Picture]) -> Film {

@@ -28,6 +28,25 @@ pub fn Area.is_within(self, screen: Dimensions) -> Bool {
   @right <= screen.width and @bottom <= screen.height
 }
 
+// Whether each line has the positions of just the areas that cross it, in order.
+pub spec fn lists_crossings(lines: [List<Size>], areas: [Area]) -> Bool {
+  every y, line in lines {
+    line == range_list(0, areas.size).filter(at => areas[at].top <= y < areas[at].bottom)
+  }
+}
+
+pub fn crossings(areas: [Area], height: Side) -> List<List<Size>> {
+  require every area in areas { area.bottom <= height }
+  claim result.size == height and lists_crossings(result, areas)
+
+  var lines = List.filled(height, List<Size>())
+  for at, area in areas {
+    for y in area.top..area.bottom { lines[y].push(at) }
+  }
+
+  lines
+}
+
 // The smallest area that has both.
 pub fn Area.union(self, other: Area) -> Area {
   Area {

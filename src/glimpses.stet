@@ -6,8 +6,8 @@ import parallel
 import ./demo { Demo }
 import ./film { Film }
 import ./geometry { Area, Dimensions, Side }
-import ./picture { Picture }
 import ./runs { Color }
+import ./scan { Line, Scan }
 import ./tour { start }
 
 const side = 8  // of a square, in pixels
@@ -137,9 +137,9 @@ fn shared_squares(whole: Film, kept: [Size], removed: [Size]) -> List<Square> {
     }
   }
 
-  pictures = whole.draw()
+  scanned = Scan.of(whole)
   rows = parallel.filled_by(whole.dimensions.height.ceil_div(side), row => {
-    shared_in_row(whole, pictures, row, kept, removed)
+    shared_in_row(whole, scanned, row, kept, removed)
   })
 
   prove every area: Area {
@@ -151,19 +151,18 @@ fn shared_squares(whole: Film, kept: [Size], removed: [Size]) -> List<Square> {
   rows.flat_map(squares => squares)
 }
 
-// The same, in one row of the grid. Only that row of each picture is unpacked at a time.
+// The same, in one row of the grid. Only that row of each screen is drawn.
 fn shared_in_row(
   whole: Film,
-  pictures: [Picture],
+  scanned: Scan,
   row: Size,
   kept: [Size],
   removed: [Size],
 ) -> List<Square> {
-  proved require pictures.size > 0
-    and every screen, picture in pictures { whole.draws(screen, picture) }
+  proved require whole.frames.size > 0 and scanned.film == whole
   proved require row * side < whole.dimensions.height
-  proved require every screen in kept { screen < pictures.size }
-  proved require every screen in removed { screen < pictures.size }
+  proved require every screen in kept { screen < whole.frames.size }
+  proved require every screen in removed { screen < whole.frames.size }
   claim every square in result { square.is_true(whole, kept, removed) }
   claim every area: Area {
     if area.top == row * side and is_shared(area, whole, kept, removed) {
@@ -171,7 +170,7 @@ fn shared_in_row(
     }
   }
 
-  tiles = pictures.map(picture => tiles_in_row(picture, row))
+  tiles = tiles_in_row(scanned, row)
   var squares = List<Square>()
   for column in 0..whole.dimensions.width.ceil_div(side) {
     invariant every area: Area {
@@ -247,33 +246,21 @@ fn area_at(dimensions: Dimensions, column: Size, row: Size) -> Area {
   }
 }
 
-fn tiles_in_row(picture: Picture, row: Size) -> List<Tile> {
-  proved require row * side < picture.dimensions.height
-  claim result.size == picture.dimensions.width.ceil_div(side)
-  claim every column, tile in result {
-    every y in 0..side {
-      every x in 0..side {
-        tile[y][x] == picture.color_at(
-          min(column * side + x, picture.dimensions.width - 1),
-          min(row * side + y, picture.dimensions.height - 1),
-        )
-      }
-    }
-  }
+// For each screen, its tiles in one row of the grid.
+fn tiles_in_row(scanned: Scan, row: Size) -> List<List<Tile>> {
+  proved require row * side < scanned.film.dimensions.height
 
-  Dimensions { width, height } = picture.dimensions
-  lines = List.filled_by(side, y => picture.row(min(row * side + y, height - 1)))
-  List.filled_by(width.ceil_div(side), column => tile_at(lines, column * side, width))
+  Dimensions { width, height } = scanned.film.dimensions
+  lines = List.filled_by(side, y => scanned.lines(min(row * side + y, height - 1)))
+  List.filled_by(scanned.film.frames.size, screen => {
+    List.filled_by(width.ceil_div(side), column => tile_at(lines, screen, column * side, width))
+  })
 }
 
-fn tile_at(lines: [List<Color>], left: Size, width: Side) -> Tile {
-  proved require lines.size == side and every line in lines { line.size == width }
-  claim every y in 0..side {
-    every x in 0..side { result[y][x] == lines[y][min(left + x, width - 1)] }
-  }
-
+fn tile_at(lines: [List<Line>], screen: Size, left: Size, width: Side) -> Tile {
   var tile: Tile = [[0; side]; side]
-  for y, line in lines {
+  for y in 0..side {
+    line = lines[y][screen].value
     for x in 0..side { tile[y][x] = line[min(left + x, width - 1)] }
   }
 

@@ -11,6 +11,14 @@ pub spec fn Patch.color_over(self, under: Color, x: Int, y: Int) -> Color {
   if @area.has(x, y) { expanded(@rows[y - @area.top])[x - @area.left] } else { under }
 }
 
+// Paints the patch's part of line `y` over that line's pixels.
+pub fn Patch.paint(self, edit pixels: [Color], y: Size) {
+  require @area.top <= y < @area.bottom and @area.right <= pixels.size
+  claim every x, color in pixels { color == @color_over((old pixels)[x], x, y) }
+
+  runs.unpack_into(edit pixels[@area.left..@area.right], @rows[y - @area.top])
+}
+
 // Rows are compressed, and a copy of a picture shares those that it hasn't painted over. That lets
 // every screen of a demo be in memory at once.
 pub type Picture { pub readonly dimensions: Dimensions, pub readonly rows: List<Frozen<List<Run>>> }

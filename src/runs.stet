@@ -12,6 +12,8 @@ pub type Run = u32
 
 pub const white: Color = 0xff_ffff
 
+pub fn white_line(width: Size) -> List<Color> { List.filled(width, white) }
+
 pub fn color_of(run: Run) -> Color { run % color_count }
 pub fn length_of(run: Run) -> Int { Int(run / color_count) + 1 }
 
@@ -37,6 +39,19 @@ pub fn unpack(runs: [Run]) -> List<Color> {
   for run in runs { pixels.grow_by(length_of(run), color_of(run)) }
 
   pixels
+}
+
+// Like `unpack`, over pixels that are already there.
+pub simd fn unpack_into(edit pixels: [Color], runs: [Run]) {
+  proved require pixels.size == expanded(runs).size
+  claim pixels == expanded(runs)
+
+  var start = 0
+  for run in runs {
+    end = start + length_of(run)
+    pixels[start..end].fill(color_of(run))
+    start = end
+  }
 }
 
 pub fn pack(pixels: [Color]) -> List<Run> {
