@@ -1,15 +1,16 @@
+import ./film { Film, Frame }
 import ./geometry { Dimensions }
 import ./picture { Patch }
 import ./sketches { sketch }
 
 fn with_boxes(boxes: [Area]) -> Picture {
-  var canvas = Picture.blank(Dimensions { width: 1920, height: 1080 })
-  for area in boxes {
+  patches = boxes.map(area => {
     row = runs.pack(List.filled(area.width(), Color(0)))
-    canvas.paint(Patch { area, rows: List.filled(area.height(), row) })
-  }
+    Patch { area, rows: List.filled(area.height(), row) }
+  })
 
-  canvas
+  frames: List<Frame> = [Frame { base: none, patches }]
+  Film { dimensions: Dimensions { width: 1920, height: 1080 }, frames }.draw(0)
 }
 
 expect changed_areas(sketch(["ab", "cd"]), sketch(["ab", "cd"])).is_empty()

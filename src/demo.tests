@@ -1,6 +1,6 @@
 import codec
 import ./outlines { outline }
-import ./sketches { sketch }
+import ./sketches { pictures_of, sketch }
 
 fn sample() -> Demo {
   pictures = [sketch(["ab".repeat(50)]), sketch(["ab".repeat(49) + "cd"])]
@@ -26,7 +26,7 @@ test "a demo that the first version wrote reads as it did" {
 
   read = decode(codec.from_hex(hex.join("")) else panic("it's hexadecimal"))
   expect read.tour == outline(["a required >b @", "b #x ending <a"])
-  expect read.film.draw() == [sketch(["aa"]), sketch(["ab"])]
+  expect pictures_of(read.film) == [sketch(["aa"]), sketch(["ab"])]
 }
 
 test "a changed byte or a missing end is noticed" {
@@ -52,7 +52,7 @@ test "a changed byte with a matching checksum is refused, or gives a demo that c
         continue
       }
 
-      expect read.film.draw().size == 2 and read.tour.dead_ends().size <= 2
+      expect pictures_of(read.film).size == 2 and read.tour.dead_ends().size <= 2
     }
   }
 

@@ -39,36 +39,16 @@ pub spec fn Film.draws_line(self, index: Int, y: Int, line: [Color]) -> Bool {
   line.size == @dimensions.width and every x, color in line { color == @color_at(index, x, y) }
 }
 
-// Returns the picture of each frame.
-pub fn Film.draw(self) -> List<Picture> {
-  claim result.size == @frames.size
-  claim every index, picture in result { @draws(index, picture) }
+// Returns the picture of one frame.
+pub fn Film.draw(self, index: Size) -> Picture {
+  require index < @frames.size
+  claim @draws(index, result)
 
-  blank = Picture.blank(@dimensions)
-  var pictures = List<Picture>()
-  for index, frame in @frames {
-    invariant pictures.size == index and every done, picture in pictures { @draws(done, picture) }
+  scanned = Scan.of(self)
+  var picture = Picture.blank(@dimensions)
+  for y in 0..@dimensions.height { picture.set_row(y, scanned.lines(y)[index].value) }
 
-    under = if frame.base is some(base) { pictures[base] } else { blank }
-    pictures.push(with_patches(under, frame.patches))
-  }
-
-  pictures
-}
-
-fn with_patches(under: Picture, patches: [Patch]) -> Picture {
-  require every patch in patches { patch.area.is_within(under.dimensions) }
-  claim result.dimensions == under.dimensions
-  claim every x: Int {
-    every y: Int {
-      result.color_at(x, y) == painted(patches, under.color_at(x, y), x, y)
-    }
-  }
-
-  var canvas = copy under
-  for patch in patches { canvas.paint(patch) }
-
-  canvas
+  picture
 }
 
 // Whether every pixel that a frame stores is what that frame draws there. If so, the film holds

@@ -1,5 +1,5 @@
 import ./geometry { Area }
-import ./sketches { sketch }
+import ./sketches { pictures_of, sketch }
 
 // The part of a one-line sketch from `left` to `right`.
 fn patch(line: Str, left: Int, right: Int) -> Patch {
@@ -18,7 +18,7 @@ test "each frame is drawn over its base, and a later patch covers an earlier one
     ],
   }
 
-  expect film.draw() == ["aaa ", "abcb", "aaa ", "dbcb", "    "].map(line => sketch([line]))
+  expect pictures_of(film) == ["aaa ", "abcb", "aaa ", "dbcb", "    "].map(line => sketch([line]))
 }
 
 fn stored_colors(film: Film) -> Set<Color> {
@@ -36,7 +36,7 @@ test "a survivor of a removed base is drawn the same, without the pixels that it
   }
 
   kept = film.keep([1])
-  expect kept.draw() == [sketch(["abcd"])]
+  expect pictures_of(kept) == [sketch(["abcd"])]
   expect stored_colors(film).has('$') and not stored_colors(kept).has('$')
 }
 
@@ -82,6 +82,6 @@ test "any cut draws what a plain canvas does, and stores what its survivors alon
   })
 
   trimmed = Film { dimensions, frames }.keep(kept)
-  expect trimmed.draw() == survivors
+  expect pictures_of(trimmed) == survivors
   expect trimmed == Film.of(dimensions, survivors)
 }

@@ -320,7 +320,7 @@ fn draw(source: Path, name: Str, out: Path) {
 
   shown = decode(read_apart_from(source, out), source)
   index = shown.tour.index_of(name) else fail Failure.bad_input("no screen is named \"{name}\"")
-  save(out, ppm.encode(shown.film.draw()[index]))
+  save(out, ppm.encode(shown.film.draw(index)))
 }
 
 fn pack(folder: Path, out: Path) {

@@ -19,8 +19,7 @@ pub fn Patch.paint(self, edit pixels: [Color], y: Size) {
   runs.unpack_into(edit pixels[@area.left..@area.right], @rows[y - @area.top])
 }
 
-// Rows are compressed, and a copy of a picture shares those that it hasn't painted over. That lets
-// every screen of a demo be in memory at once.
+// Rows are compressed, but a photograph's take 4 bytes a pixel. For many screens, see `Scan`.
 pub type Picture { pub readonly dimensions: Dimensions, pub readonly rows: List<Frozen<List<Run>>> }
   claim @rows.size == @dimensions.height
   claim every row in @rows { expanded(row.value).size == @dimensions.width }
@@ -74,34 +73,6 @@ pub fn Picture.set_row(edit self, y: Int, pixels: [Color]) {
   }
 
   @rows[y] = Frozen.of(runs.pack(pixels))
-}
-
-pub fn Picture.paint(edit self, patch: Patch) {
-  require patch.area.is_within(@dimensions)
-  claim @dimensions == old @dimensions
-  claim every x: Int {
-    every y: Int {
-      @color_at(x, y) == patch.color_over((old self).color_at(x, y), x, y)
-    }
-  }
-
-  area = patch.area
-  for line in area.top..area.bottom {
-    invariant every x: Int {
-      every y: Int {
-        @color_at(x, y)
-          == if y < line {
-            patch.color_over((old self).color_at(x, y), x, y)
-          } else {
-            (old self).color_at(x, y)
-          }
-      }
-    }
-
-    var pixels = @row(line)
-    pixels[area.left..area.right].copy_from(runs.unpack(patch.rows[line - area.top]))
-    @set_row(line, pixels)
-  }
 }
 
 pub fn Picture.crop(self, area: Area) -> Patch {

@@ -2,14 +2,15 @@ import ./sketches { sketch }
 
 test "a patch is painted where it was cropped from" {
   patch = sketch(["abcd", "efgh", "ijkl"]).crop(Area { left: 1, top: 1, right: 3, bottom: 3 })
-  var canvas = sketch(["....", "....", "...."])
-  canvas.paint(patch)
-  expect canvas == sketch(["....", ".fg.", ".jk."])
+  (y, painted) = each((1, ".fg."), (2, ".jk."))
+  var pixels = sketch(["...."]).row(0)
+  patch.paint(edit pixels, y)
+  expect pixels == sketch([painted]).row(0)
 }
 
-test "painting a copy leaves the original as it was" {
+test "setting a row of a copy leaves the original as it was" {
   original = Picture.blank(Dimensions { width: 2, height: 1 })
   var canvas = copy original
-  canvas.paint(sketch(["ab"]).crop(Area { left: 1, top: 0, right: 2, bottom: 1 }))
+  canvas.set_row(0, sketch([" b"]).row(0))
   expect canvas == sketch([" b"]) and original == sketch(["  "])
 }

@@ -1,5 +1,5 @@
 import ./outlines { outline }
-import ./sketches { sketch }
+import ./sketches { pictures_of, sketch }
 
 const sample = """
   \{"screens": [
@@ -19,7 +19,7 @@ fn mistake_in(source: Str) -> Text {
 
 test "a recording's screens, buttons and pictures are all in the demo" {
   expect packed(sample).tour == outline(["a required >b @", "b #x ending"])
-  expect packed(sample).film.draw() == [sketch(["aa"]), sketch(["ab"])]
+  expect pictures_of(packed(sample).film) == [sketch(["aa"]), sketch(["ab"])]
 }
 
 test "a mistake says which screen it's in" {

@@ -1,7 +1,13 @@
 // Small pictures for tests, written with a character for each pixel.
+import ./film { Film }
 import ./geometry { Dimensions }
 import ./picture { Picture }
 import ./runs { Color }
+
+// What each frame draws.
+pub fn pictures_of(drawn: Film) -> List<Picture> {
+  List.filled_by(drawn.frames.size, index => drawn.draw(index))
+}
 
 // A space is white, and any other character's color is its code.
 pub fn sketch(lines: [Str]) -> Picture {
