@@ -261,7 +261,11 @@ fn tile_at(lines: [List<Line>], screen: Size, left: Size, width: Side) -> Tile {
   var tile: Tile = [[0; side]; side]
   for y in 0..side {
     line = lines[y][screen].value
-    for x in 0..side { tile[y][x] = line[min(left + x, width - 1)] }
+    if left + side <= width {
+      for x in 0..side { tile[y][x] = line[left + x] }  // This is one quick copy.
+    } else {
+      for x in 0..side { tile[y][x] = line[min(left + x, width - 1)] }
+    }
   }
 
   tile
