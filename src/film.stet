@@ -121,7 +121,7 @@ fn patches_between(under: Picture, wanted: Picture) -> List<Patch> {
     }
   }
 
-  patches = changes.changed_areas(under, wanted).map(area => wanted.crop(area))
+  patches = wanted.crop(changes.changed_areas(under, wanted))
   prove every x: Int {
     every y: Int {
       painted(patches, under.color_at(x, y), x, y) == wanted.color_at(x, y)

@@ -3,7 +3,7 @@ import ./sketches { pictures_of, sketch }
 
 // The part of a one-line sketch from `left` to `right`.
 fn patch(line: Str, left: Int, right: Int) -> Patch {
-  sketch([line]).crop(Area { left, top: 0, right, bottom: 1 })
+  sketch([line]).crop([Area { left, top: 0, right, bottom: 1 }])[0]
 }
 
 test "each frame is drawn over its base, and a later patch covers an earlier one" {

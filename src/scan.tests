@@ -12,8 +12,8 @@ fn sample() -> Film {
   Film {
     dimensions: Dimensions { width: 4, height: 3 },
     frames: [
-      Frame { base: none, patches: [dots.crop(Area { left: 0, top: 0, right: 3, bottom: 3 })] },
-      Frame { base: 0, patches: [sketch(page).crop(middle), dots.crop(stripe)] },
+      Frame { base: none, patches: dots.crop([Area { left: 0, top: 0, right: 3, bottom: 3 }]) },
+      Frame { base: 0, patches: sketch(page).crop([middle]) + dots.crop([stripe]) },
       Frame { base: 0, patches: [] },
     ],
   }
@@ -30,5 +30,5 @@ test "areas are cropped from what a frame draws, even where they overlap" {
   scanned = sample()
   second = sketch(["... ", "..g ", ".jk "])
   expect Scan.of(scanned).crop([1, 2], [[middle, stripe], []])
-    == [[second.crop(middle), second.crop(stripe)], []]
+    == [second.crop([middle, stripe]), []]
 }

@@ -47,8 +47,8 @@ def noise(rng, page):
     page.pixels = photograph(rng, len(page.pixels))
 
 
-# The costs of cutting every other screen, and of drawing the first and the last. Each screen is the
-# one background, with whatever `decorate` paints on it.
+# The costs of packing, of cutting every other screen, and of drawing the first and the last. Each
+# screen is the one background, with whatever `decorate` paints on it.
 def costs(count, width, height, background, decorate):
     rng = random.Random(1)
     pixels = background(rng, 3 * width * height)
@@ -62,8 +62,8 @@ def costs(count, width, height, background, decorate):
     with open("tour/tour.json", "w") as file:
         json.dump(dict(screens=screens), file)
 
-    measure("pack tour --out whole.demo")
-    found = {"trim": measure("trim whole.demo --cut x --out client.demo")}
+    found = {"pack": measure("pack tour --out whole.demo")}
+    found["trim"] = measure("trim whole.demo --cut x --out client.demo")
     for number in [0, count - 1]:
         found[f"draw s{number}"] = measure(f"draw whole.demo s{number} --out drawn")
         subprocess.run(["cmp", "drawn", f"tour/{number}"], check=True)
