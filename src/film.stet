@@ -1,4 +1,5 @@
 // The pixels of a whole demo, as they're stored: a frame for each screen.
+import parallel
 import ./bases
 import ./changes
 import ./geometry { Dimensions }
@@ -96,7 +97,7 @@ pub fn Film.of(dimensions: Dimensions, pictures: [Picture]) -> Film {
 
   blank = Picture.blank(dimensions)
   chosen = bases.choose(dimensions, pictures)
-  frames = List.filled_by(pictures.size, index => {
+  frames = parallel.filled_by(pictures.size, index => {
     under = if chosen[index] is some(base) { pictures[base] } else { blank }
     Frame { base: chosen[index], patches: patches_between(under, pictures[index]) }
   })
