@@ -1,5 +1,6 @@
 // Finds a few rectangles that cover every difference between two pictures.
 import parallel
+import ./film { Film }
 import ./geometry { Area, Coordinate, covers, longest_side }
 import ./picture { Picture }
 import ./runs { Color }
@@ -37,13 +38,28 @@ pub fn changed_areas(before: Picture, after: Picture) -> List<Area> {
   areas
 }
 
-// The same, for each frame of `afters` and the one in its place in `befores`, where none is white.
+// Whether the areas cover all that differs between two frames in line `y`.
+pub spec fn covers_changes(areas: [Area], whole: Film, before: Size?, after: Size, y: Int) -> Bool {
+  every x in 0..whole.dimensions.width {
+    covers(areas, x, y) or whole.color_under(before, x, y) == whole.color_at(after, x, y)
+  }
+}
+
+// Like `changed_areas`, for each frame of `afters` and the one in its place in `befores`, where
+// none is white.
 pub fn changed_areas_of_frames(
   scanned: Scan,
   befores: [Size?],
   afters: [Size],
 ) -> List<List<Area>> {
   require befores.size == afters.size
+  claim result.size == afters.size
+  claim every at, areas in result {
+    (every area in areas { area.is_within(scanned.film.dimensions) })
+      and every y in 0..scanned.film.dimensions.height {
+        covers_changes(areas, scanned.film, befores[at], afters[at], y)
+      }
+  }
 
   blank = runs.white_line(scanned.film.dimensions.width)
   spans = parallel.filled_by(scanned.film.dimensions.height, y => {
@@ -55,9 +71,23 @@ pub fn changed_areas_of_frames(
     })
   })
 
+  prove every y, line in spans {
+    line.size == afters.size and every at, own in line {
+      (every area in own { area.is_within(scanned.film.dimensions) })
+        and covers_changes(own, scanned.film, befores[at], afters[at], y)
+    }
+  }
+
   parallel.filled_by(afters.size, at => {
     var areas = List<Area>()
-    for line in spans { add_all(edit areas, line[at]) }
+    for done, line in spans {
+      invariant every area in areas { area.is_within(scanned.film.dimensions) }
+      invariant every y in 0..done {
+        covers_changes(areas, scanned.film, befores[at], afters[at], y)
+      }
+
+      add_all(edit areas, line[at])
+    }
 
     areas
   })

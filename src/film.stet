@@ -25,6 +25,10 @@ pub spec fn Film.color_at(self, index: Int, x: Int, y: Int) -> Color {
   painted(frame.patches, under, x, y)
 }
 
+pub spec fn Film.color_under(self, base: Size?, x: Int, y: Int) -> Color {
+  if base is some(index) { @color_at(index, x, y) } else { runs.white }
+}
+
 pub spec fn painted(patches: [Patch], under: Color, x: Int, y: Int) -> Color {
   last = patches.last() else return under
   last.color_over(painted(patches[..patches.size - 1], under, x, y), x, y)
@@ -47,22 +51,38 @@ pub fn Film.draw(self, index: Size) -> Picture {
 
   scanned = Scan.of(self)
   var picture = Picture.blank(@dimensions)
-  for y in 0..@dimensions.height { picture.set_row(y, scanned.lines(y)[index].value) }
+  for line in 0..@dimensions.height {
+    invariant picture.dimensions == @dimensions
+    invariant every y in 0..line {
+      every x in 0..@dimensions.width { picture.color_at(x, y) == @color_at(index, x, y) }
+    }
+
+    picture.set_row(line, scanned.lines(line)[index].value)
+  }
+
+  prove every x: Int {
+    every y: Int { picture.color_at(x, y) == @color_at(index, x, y) }
+  } by {
+    white_outside(self, index, x, y)
+  }
 
   picture
+}
+
+// Whether every pixel that the patch stores is what the frame draws there.
+pub spec fn Film.shows(self, index: Int, patch: Patch) -> Bool {
+  every y in patch.area.top..patch.area.bottom {
+    every x in patch.area.left..patch.area.right {
+      expanded(patch.rows[y - patch.area.top])[x - patch.area.left] == @color_at(index, x, y)
+    }
+  }
 }
 
 // Whether every pixel that a frame stores is what that frame draws there. If so, the film holds
 // nothing that a viewer of its screens wouldn't see.
 pub spec fn Film.hides_nothing(self) -> Bool {
   every index, frame in @frames {
-    every patch in frame.patches {
-      every y in patch.area.top..patch.area.bottom {
-        every x in patch.area.left..patch.area.right {
-          expanded(patch.rows[y - patch.area.top])[x - patch.area.left] == @color_at(index, x, y)
-        }
-      }
-    }
+    every patch in frame.patches { @shows(index, patch) }
   }
 }
 
@@ -82,11 +102,40 @@ pub fn Film.keep(self, kept: [Size]) -> Film {
   scanned = Scan.of(self)
   chosen = bases.choose_for_frames(scanned, kept)
   unders = chosen.map(choice => choice.map(base => kept[base]))
-  patches = scanned.crop(kept, changes.changed_areas_of_frames(scanned, unders, kept))
-  var frames = List<Frame>()
-  for now, own in take patches { frames.push(Frame { base: chosen[now], patches: own }) }
+  var patches = scanned.crop(kept, changes.changed_areas_of_frames(scanned, unders, kept))
+  spec cropped = patches
+  prove every now, was in kept {
+    every x: Int {
+      every y: Int {
+        painted(cropped[now], @color_under(unders[now], x, y), x, y) == @color_at(was, x, y)
+      }
+    }
+  } by {
+    white_outside(self, was, x, y)
+    white_outside(self, unders[now] else was, x, y)
+    crops_paint_the_color(cropped[now], @color_at(was, x, y), @color_under(unders[now], x, y), x, y)
+  }
 
-  Film { dimensions: @dimensions, frames }
+  var frames = List<Frame>()
+  for now, own in take patches {
+    invariant frames.size == now
+    invariant every done, frame in frames {
+      frame.base == chosen[done] and frame.patches == cropped[done]
+    }
+
+    frames.push(Frame { base: chosen[now], patches: own })
+  }
+
+  film = Film { dimensions: @dimensions, frames }
+  prove every now, was in kept {
+    every x: Int {
+      every y: Int { film.color_at(now, x, y) == @color_at(was, x, y) }
+    }
+  } by {
+    keeps_by_steps(film, self, kept, now)
+  }
+
+  film
 }
 
 pub fn Film.of(dimensions: Dimensions, pictures: [Picture]) -> Film {
@@ -128,16 +177,51 @@ fn patches_between(under: Picture, wanted: Picture) -> List<Patch> {
       painted(patches, under.color_at(x, y), x, y) == wanted.color_at(x, y)
     }
   } by {
-    crops_paint_the_picture(patches, wanted, under.color_at(x, y), x, y)
+    crops_paint_the_color(patches, wanted.color_at(x, y), under.color_at(x, y), x, y)
   }
 
   patches
 }
 
-proof fn crops_paint_the_picture(patches: [Patch], wanted: Picture, under: Color, x: Int, y: Int) {
-  require every patch in patches { wanted.shows(patch) }
-  require under == wanted.color_at(x, y) or any patch in patches { patch.area.has(x, y) }
-  claim painted(patches, under, x, y) == wanted.color_at(x, y)
+// Patches that agree on a point's color paint it, unless none is there and it's different under
+// them.
+proof fn crops_paint_the_color(patches: [Patch], wanted: Color, under: Color, x: Int, y: Int) {
+  require every patch in patches { patch.color_over(wanted, x, y) == wanted }
+  require under == wanted or any patch in patches { patch.area.has(x, y) }
+  claim painted(patches, under, x, y) == wanted
+}
+
+proof fn white_outside(film: Film, index: Int, x: Int, y: Int) {
+  claim (0 <= x < film.dimensions.width and 0 <= y < film.dimensions.height)
+    or film.color_at(index, x, y) == runs.white
+  decreases index
+
+  if film.frames.get(index) is some(frame)
+      and not (0 <= x < film.dimensions.width and 0 <= y < film.dimensions.height) {
+    if frame.base is some(base) { white_outside(film, base, x, y) }
+    crops_paint_the_color(frame.patches, runs.white, runs.white, x, y)
+  }
+}
+
+// If each frame turns what its base drew in the whole film into what it drew, it draws the same.
+proof fn keeps_by_steps(film: Film, whole: Film, kept: [Size], now: Int) {
+  require 0 <= now < kept.size and kept.size == film.frames.size
+  require every at, frame in film.frames {
+    every x: Int {
+      every y: Int {
+        under = if frame.base is some(base) { whole.color_at(kept[base], x, y) } else { runs.white }
+        painted(frame.patches, under, x, y) == whole.color_at(kept[at], x, y)
+      }
+    }
+  }
+
+  claim every x: Int {
+    every y: Int { film.color_at(now, x, y) == whole.color_at(kept[now], x, y) }
+  }
+
+  decreases now
+
+  if film.frames[now].base is some(base) { keeps_by_steps(film, whole, kept, base) }
 }
 
 // If each frame turns its base's picture into its own, the film draws every picture.

@@ -28,16 +28,15 @@ pub fn Area.is_within(self, screen: Dimensions) -> Bool {
   @right <= screen.width and @bottom <= screen.height
 }
 
-// Whether each line has the positions of just the areas that cross it, in order.
-pub spec fn lists_crossings(lines: [List<Size>], areas: [Area]) -> Bool {
-  every y, line in lines {
-    line == range_list(0, areas.size).filter(at => areas[at].top <= y < areas[at].bottom)
-  }
+// The positions of those of the first `count` areas that cross line `y`, in order.
+pub spec fn crossing(areas: [Area], count: Int, y: Int) -> [Int] {
+  range_list(0, count).filter(at => areas.get(at) is some(area) and area.top <= y < area.bottom)
 }
 
+// For each line of a screen, the positions of the areas that cross it.
 pub fn crossings(areas: [Area], height: Side) -> List<List<Size>> {
   require every area in areas { area.bottom <= height }
-  claim result.size == height and lists_crossings(result, areas)
+  claim result.size == height and every y, line in result { line == crossing(areas, areas.size, y) }
 
   var lines = List.filled(height, List<Size>())
   for at, area in areas {

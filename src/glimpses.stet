@@ -249,6 +249,20 @@ fn area_at(dimensions: Dimensions, column: Size, row: Size) -> Area {
 // For each screen, its tiles in one row of the grid.
 fn tiles_in_row(scanned: Scan, row: Size) -> List<List<Tile>> {
   proved require row * side < scanned.film.dimensions.height
+  claim result.size == scanned.film.frames.size
+  claim every screen, tiles in result {
+    tiles.size == scanned.film.dimensions.width.ceil_div(side) and every column, tile in tiles {
+      every y in 0..side {
+        every x in 0..side {
+          tile[y][x] == scanned.film.color_at(
+            screen,
+            min(column * side + x, scanned.film.dimensions.width - 1),
+            min(row * side + y, scanned.film.dimensions.height - 1),
+          )
+        }
+      }
+    }
+  }
 
   Dimensions { width, height } = scanned.film.dimensions
   lines = List.filled_by(side, y => scanned.lines(min(row * side + y, height - 1)))
@@ -258,6 +272,14 @@ fn tiles_in_row(scanned: Scan, row: Size) -> List<List<Tile>> {
 }
 
 fn tile_at(lines: [List<Line>], screen: Size, left: Size, width: Side) -> Tile {
+  proved require lines.size == side
+    and every each in lines { screen < each.size and each[screen].value.size == width }
+  claim every y in 0..side {
+    every x in 0..side {
+      result[y][x] == lines[y][screen].value[min(left + x, width - 1)]
+    }
+  }
+
   var tile: Tile = [[0; side]; side]
   for y in 0..side {
     line = lines[y][screen].value
