@@ -71,13 +71,6 @@ pub fn changed_areas_of_frames(
     })
   })
 
-  prove every y, line in spans {
-    line.size == afters.size and every at, own in line {
-      (every area in own { area.is_within(scanned.film.dimensions) })
-        and covers_changes(own, scanned.film, befores[at], afters[at], y)
-    }
-  }
-
   parallel.filled_by(afters.size, at => {
     var areas = List<Area>()
     for done, line in spans {

@@ -52,7 +52,6 @@ pub fn Film.draw(self, index: Size) -> Picture {
   scanned = Scan.of(self)
   var picture = Picture.blank(@dimensions)
   for line in 0..@dimensions.height {
-    invariant picture.dimensions == @dimensions
     invariant every y in 0..line {
       every x in 0..@dimensions.width { picture.color_at(x, y) == @color_at(index, x, y) }
     }

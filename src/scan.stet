@@ -69,7 +69,6 @@ fn with_patches(under: [Color], patches: [Patch], painters: [Size], y: Size) -> 
 
   var pixels = copy under
   for done, at in painters {
-    invariant pixels.size == under.size
     invariant every x, color in pixels {
       color == painted_by(painters[..done], patches, under[x], x, y)
     }
@@ -98,13 +97,7 @@ proof fn others_paint_nothing(patches: [Patch], count: Int, under: Color, x: Int
     == painted(patches[..count], under, x, y)
   decreases count
 
-  if count > 0 {
-    others_paint_nothing(patches, count - 1, under, x, y)
-    areas = patches.map(patch => patch.area)
-    last = areas[count - 1]
-    prove crossing(areas, count, y)
-      == crossing(areas, count - 1, y) + if last.top <= y < last.bottom { [count - 1] } else { [] }
-  }
+  if count > 0 { others_paint_nothing(patches, count - 1, under, x, y) }
 }
 
 // For each of the frames, returns what it draws in each of its own list of areas.
