@@ -8,7 +8,9 @@ from demos import costs, photograph
 
 
 def check(decorate):
-    for command, cost in costs(1000, 1920, 1080, photograph, decorate).items():
+    found = costs(1000, 1920, 1080, photograph, decorate)
+    assert pathlib.Path("whole.demo").stat().st_size < 30_000_000, "this demo isn't a small one"
+    for command, cost in found.items():
         case = f"{command} of {decorate.__name__} took {cost.megabytes:.0f} MB"
         print(case)
         assert command == "pack" or cost.megabytes < (2800 if command == "trim" else 950), case
@@ -18,18 +20,19 @@ def side_panel(rng, page):
     page.fill(0, 0, 240, page.height)
 
 
-def thin_lines(rng, page):
-    for _ in range(4):
-        x = rng.randrange(page.width)
+def edge_lines(rng, page):
+    for x in [0, page.width - 1]:
         page.fill(x, 0, x + 1, page.height)
 
 
-def speck_in_each_row(rng, page):
-    for y in range(page.height):
-        x = rng.randrange(page.width)
-        page.fill(x, y, x + 1, y + 1)
+# After a plain first screen, every survivor shares the rest of the photograph with every cut screen.
+def middle_panel(rng, page):
+    if page.number:
+        page.fill(901, 0, 1001, page.height)
+    else:
+        page.fill(0, 0, page.width, page.height)
 
 
 # Each of these changes every row of every screen, and adds little to the file.
-for decorate in [side_panel, thin_lines, speck_in_each_row]:
+for decorate in [side_panel, edge_lines, middle_panel]:
     check(decorate)
