@@ -59,4 +59,7 @@ A removed screen is one that's cut, dropped or pruned.
 - `pack` refuses a name in tour.json that it doesn't know, two screens with one name, a button past
   a screen's edge, and a picture that's outside the folder or has `..` in its path.
 - `trim`, `show` and `draw` refuse a demo in which two screens have one name.
+- On four cores, cutting half of 200 bar charts takes under 30 seconds at 3840x2160, or under 45 at
+  1920x1080 over a texture, and drawing one takes under 10.
+- With 1,000 side panels over one photograph of 1920x1080, `trim` takes under 3 GB, and `draw` under 1.
 - A picture's sides are from 1 to 65,535 pixels.
