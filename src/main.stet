@@ -4,8 +4,10 @@ import io
 import system
 import ./cut
 import ./demo { Demo }
+import ./failure { Failure }
 import ./picture { Picture }
 import ./ppm
+import ./protect { is_ordinary, null_device, standard_error, standard_output }
 import ./recording
 import ./report
 import ./request { Request, Route }
@@ -56,10 +58,8 @@ spec fn misses_inputs(stream: Path) -> Bool {
 // Neither a report nor a message is printed into an input, and if one would be, nothing is saved.
 claim before io.with_stdout(_) { misses_inputs(standard_output) }
 claim before io.report(_, _) { misses_inputs(standard_error) }
-
-claim before io.save(_, _, _) {
-  misses_inputs(standard_output) and misses_inputs(standard_error)
-}
+claim before io.save(_, _, _) { misses_inputs(standard_output) }
+claim before io.save(_, _, _) { misses_inputs(standard_error) }
 
 claim before io.save(_, _, _) { io.with_stdout never called }
 
@@ -67,10 +67,6 @@ claim never uses files except [files.read, io.save]
 claim never uses Stdout except [cli.read, cli.report, io.with_stdout]
 claim never uses Log except [cli.report, io.report]
 claim never uses Stderr except [cli.report]
-
-const standard_output: Path = "/dev/stdout"
-const standard_error: Path = "/dev/stderr"
-const null_device: Path = "/dev/null"
 
 // Cuts features out of a recorded click-through demo.
 data Options { command: Command }
@@ -120,9 +116,6 @@ Trim is cli.Cli {
 
 Output is cli.Cli { out as "-o --out" }
 
-// Each Text is the message for the user. There's none if it would be printed into an input.
-type Failure = refused(Text) | bad_input(Text) | write_failed(Text) | stderr_is_input
-
 fn main() -> u8 {
   options = cli.read<Options>("demotrim") catch e { return cli.report(e) }
   run(options.command) catch failure {
@@ -143,11 +136,7 @@ fn report_error(exit_code: u8, message: Str) -> u8 {
 
 fn run(command: Command) {
   match command {
-    :trim(source, options) => {
-      report_file = options.report?.path()
-      check_streams_ahead(trim_inputs(source.path(), report_file))
-      trim_file(source.path(), options.request(), options.out.path(), report_file)
-    }
+    :trim(source, options) => run_trim(source.path(), options)
     :show(source) => show(source.path())
     :draw(source, screen, output) => draw(source.path(), screen, output.out.path())
     :pack(folder, output) => pack(folder.path(), output.out.path())
@@ -170,10 +159,22 @@ spec fn has_warned_of_saved_demo(out: Path) -> Bool {
   any demo.encode(written) returned file { has_warned_of(written) and has_saved(out, file) }
 }
 
+fn run_trim(source: Path, options: Trim) {
+  // The streams are checked early, since a mistake in the options is reported before any reading.
+  report_file = options.report?.path()
+  inputs = protect.ordinary_files(trim_inputs(source, report_file))
+  for input in inputs { protect.from_stderr(input) }
+  for input in inputs { protect.from_stdout(input) }
+
+  trim_file(source, options.request(), options.out.path(), report_file)
+}
+
 // The report's file is read to see if it's a demo. One that is has to stay as it was.
 fn trim_inputs(source: Path, report_file: Path?) -> List<Path> {
   path = report_file else return [source]
-  has_demo = is_demo(path) catch _ { false }  // `save_report` meets this failure, and reports it.
+
+  // `save_report` meets this failure again, and reports it.
+  has_demo = protect.is_demo(path) catch _ { false }
   if has_demo { [source, path] } else { [source] }
 }
 
@@ -238,8 +239,8 @@ fn trim_file(source: Path, request: Request, out: Path, report_file: Path?) {
     }
   }
 
-  check_apart_from_report(out)
-  original = read_apart_from(source, out)
+  protect.new_demo_from_stdout(out)
+  original = protect_and_read(source, out)
   whole = decode(original, source)
   trimmed = trim.without(whole, request) catch e { fail Failure.refused(report.refusal(e)) }
   file = demo.encode(trimmed.demo)
@@ -270,23 +271,11 @@ fn deliver_report(text: Str, report_file: Path?, source: Path, out: Path) {
   print(text)
 }
 
-// The client's demo has to be saved by now, as a missing file is never the same as another.
 fn save_report(path: Path, text: Str, source: Path, out: Path) {
-  if is_same_file(source, path) {
-    fail Failure.write_failed("{path.text()}: --report would overwrite the original demo")
-  }
-
-  if is_same_file(out, path) and not is_same_file(path, null_device) {
-    fail Failure.write_failed("{path.text()}: --report would overwrite the client's demo")
-  }
-
-  has_demo = is_demo(path) catch e { fail Failure.write_failed(e.unquoted()) }
-  if has_demo {
-    fail Failure.write_failed("{path.text()}: --report would overwrite a demo")
-  }
+  protect.demos_from_report_file(path, source, out)
 
   // If it's standard output, printing fills it, and saving too could put the report there twice.
-  if not is_same_file(path, standard_output) {
+  if not protect.is_same_file(path, standard_output) {
     save(path, text)
   } else if has_contents(path) {
     fail Failure.write_failed("{path.text()}: it's standard output too, so it can't be replaced")
@@ -300,8 +289,7 @@ fn show(source: Path) {
     }
   }
 
-  file = read(source)
-  check_apart_from_stdout(source)
+  file = protect_and_read(source, out: none)
   shown = decode(file, source)
   print(report.summary(shown, file.size) + report.contents(shown) + report.warnings(shown.tour))
 }
@@ -318,7 +306,7 @@ fn draw(source: Path, name: Str, out: Path) {
 
   claim if succeeds { io.save(out, _, _) returned _ }
 
-  shown = decode(read_apart_from(source, out), source)
+  shown = decode(protect_and_read(source, out), source)
   index = shown.tour.index_of(name) else fail Failure.bad_input("no screen is named \"{name}\"")
   save(out, ppm.encode(shown.film.draw(index)))
 }
@@ -327,11 +315,7 @@ fn pack(folder: Path, out: Path) {
   claim if succeeds { has_warned_of_saved_demo(out) }
   claim io.save.calls.size <= 1
 
-  tour_file: Path = "{folder}/tour.json"
-  source = read(tour_file)
-  check_streams_ahead([tour_file] + picture_paths(folder, source))
-  check_apart_from_report(out)
-  check_apart_from_outputs(tour_file, out)
+  source = protect_and_read_tour(folder, out)
   packed = recording.pack(
     source,
     name => load_picture(folder, name, out),
@@ -344,6 +328,24 @@ fn pack(folder: Path, out: Path) {
   print(report.summary(packed, file.size) + report.warnings(packed.tour))
 }
 
+// Reads tour.json, and checks the streams early against the pictures that it names, since a mistake
+// may be reported before they're all read. tour.json's own last two checks can fail with a message,
+// so they wait until that's known to harm no picture.
+fn protect_and_read_tour(folder: Path, out: Path) -> List<u8> {
+  tour_file: Path = "{folder}/tour.json"
+  protect.from_stderr(tour_file)
+  source = read(tour_file)
+
+  pictures = protect.ordinary_files(picture_paths(folder, source))
+  for path in pictures { protect.from_stderr(path) }
+  protect.from_stdout(tour_file)
+  for path in pictures { protect.from_stdout(path) }
+
+  protect.new_demo_from_stdout(out)
+  protect.from_out(tour_file, out)
+  source
+}
+
 // A name that leads out of the folder is left for `load_picture` to refuse.
 fn picture_paths(folder: Path, source: [u8]) -> List<Path> {
   recording.picture_names(source).filter_map(name => folder.resolve_inside(name) catch _ { none })
@@ -351,7 +353,7 @@ fn picture_paths(folder: Path, source: [u8]) -> List<Path> {
 
 fn load_picture(folder: Path, name: Str, out: Path) -> Picture {
   path = folder.resolve_inside(name) catch e { fail Failure.bad_input("{name}: {e}") }
-  file = read_apart_from(path, out)
+  file = protect_and_read(path, out)
   ppm.decode(file) catch e { fail Failure.bad_input("{name}: {e.message}") }
 }
 
@@ -359,62 +361,14 @@ fn decode(file: [u8], source: Path) -> Demo {
   demo.decode(file) catch e { fail Failure.bad_input("{source.text()}: {e.message}") }
 }
 
-// Reads an input, unless printing or saving `out` would change it.
-fn read_apart_from(source: Path, out: Path) -> List<u8> {
-  file = read(source)
-  check_apart_from_outputs(source, out)
+// Reads an input, unless a message, the report or saving `out` would change it.
+fn protect_and_read(input: Path, out: Path?) -> List<u8> {
+  protect.from_stderr(input)
+  file = read(input)
+  protect.from_stdout(input)
+  if out is some(path) { protect.from_out(input, path) }
   file
 }
-
-fn check_apart_from_outputs(source: Path, out: Path) {
-  check_apart_from_stdout(source)
-  if is_same_file(source, out) {
-    fail Failure.bad_input("--out would overwrite {source.text()}")
-  }
-}
-
-// Checks inputs that haven't been read yet, so that no message about something else goes into one.
-// A path that can't be looked up is left for the reading to report.
-fn check_streams_ahead(inputs: [Path]) {
-  files = inputs.filter(input => is_ordinary(input) catch _ { false })
-  for file in files { check_apart_from_stderr(file) }
-  for file in files { check_apart_from_stdout(file) }
-}
-
-fn check_apart_from_stderr(source: Path) {
-  if is_printed_into(source, standard_error) { fail Failure.stderr_is_input }
-}
-
-fn check_apart_from_stdout(source: Path) {
-  if is_printed_into(source, standard_output) {
-    fail Failure.bad_input("{source.text()}: standard output would be printed into it")
-  }
-}
-
-// Only an ordinary file counts, since printing does no harm to a terminal or a pipe that's read.
-fn is_printed_into(source: Path, stream: Path) -> Bool {
-  (is_ordinary(source) and io.is_same_file(source, stream)) catch e {
-    fail Failure.bad_input(e.unquoted())
-  }
-}
-
-// A report would damage the demo, and would tell the client what was removed.
-fn check_apart_from_report(out: Path) {
-  if is_same_file(out, standard_output) and not is_same_file(out, null_device) {
-    fail Failure.bad_input("--out can't be standard output, where the report is printed")
-  }
-}
-
-fn is_same_file(first: Path, second: Path) -> Bool {
-  io.is_same_file(first, second) catch e { fail Failure.write_failed(e.unquoted()) }
-}
-
-// Even a damaged demo counts. Only an ordinary file is read, since a pipe would lose those bytes.
-fn is_demo(path: Path) -> Bool {
-  is_ordinary(path) and io.open(path).read_exact(0, demo.mark.size) == demo.mark.bytes
-}
-
-fn is_ordinary(path: Path) -> Bool { io.stat(path) is some(stat) and stat.kind is :file }
 
 fn has_contents(path: Path) -> Bool {
   found = io.stat(path) catch e { fail Failure.write_failed(e.unquoted()) }
@@ -422,7 +376,6 @@ fn has_contents(path: Path) -> Bool {
 }
 
 fn read(source: Path) -> List<u8> {
-  check_apart_from_stderr(source)
   io.read(source) catch e { fail Failure.bad_input(e.unquoted()) }
 }
 
