@@ -1,4 +1,7 @@
 // demotrim: reads the command line and the files, and leaves the rest to the other modules.
+//
+// The four commands come first, then their helpers, and last the claims about what no command may
+// do to the user's files. The checks in protect.stet make those true.
 import cli
 import io
 import system
@@ -12,61 +15,6 @@ import ./recording
 import ./report
 import ./request { Request, Route }
 import ./trim
-
-// Nothing is written until the output is known to be none of the files that were read.
-claim before io.save(out, _, _) {
-  every io.read(source, _) returned _ { io.is_same_file(source, out) returned false }
-}
-
-// No file that was saved is saved over, as the client's demo would be by its report. That's asked
-// once the file exists, since a missing file is never the same as another.
-claim before io.save(later, _, _) {
-  after io.save(earlier, _, _) returned _ {
-    io.is_same_file(earlier, later) returned false
-      or io.is_same_file(later, null_device) returned true
-  }
-}
-
-spec fn is_seen_to_be_no_demo(path: Path) -> Bool {
-  is_ordinary(path) returned false or every contents: List<u8> {
-    if io.holds(path.display(), contents) { not contents.starts_with("CLKDEMO") }
-  }
-}
-
-// Nothing replaces a demo but the demo or the picture that --out asks for.
-claim before io.save(target, saved, _) {
-  (any demo.encode(_) returned file { saved == file })
-    or (any ppm.encode(_) returned file { saved == file })
-    or is_seen_to_be_no_demo(target)
-}
-
-// A report is never printed into a file that was saved, unless both are thrown away.
-claim before io.with_stdout(_) {
-  every io.save(out, _, _) returned _ {
-    io.is_same_file(out, standard_output) returned false
-      or io.is_same_file(out, null_device) returned true
-  }
-}
-
-// Whether the stream is known to be none of the ordinary files that were read.
-spec fn misses_inputs(stream: Path) -> Bool {
-  every io.read(source, _) returned _ {
-    io.is_same_file(source, stream) returned false or is_ordinary(source) returned false
-  }
-}
-
-// Neither a report nor a message is printed into an input, and if one would be, nothing is saved.
-claim before io.with_stdout(_) { misses_inputs(standard_output) }
-claim before io.report(_, _) { misses_inputs(standard_error) }
-claim before io.save(_, _, _) { misses_inputs(standard_output) }
-claim before io.save(_, _, _) { misses_inputs(standard_error) }
-
-claim before io.save(_, _, _) { io.with_stdout never called }
-
-claim never uses files except [files.read, io.save]
-claim never uses Stdout except [cli.read, cli.report, io.with_stdout]
-claim never uses Log except [cli.report, io.report]
-claim never uses Stderr except [cli.report]
 
 // Cuts features out of a recorded click-through demo.
 data Options { command: Command }
@@ -143,22 +91,6 @@ fn run(command: Command) {
   }
 }
 
-// Whether what's been printed ends with this demo's dead ends and unreachable screens.
-spec fn has_warned_of(checked: Demo) -> Bool {
-  io.printed() is some(printed) and any report.warnings(_) returned text {
-    printed.ends_with(text)
-      and utf8_chars(text) == report.as_printed(report.due_warnings(checked.tour))
-  }
-}
-
-spec fn has_saved(out: Path, file: [u8]) -> Bool {
-  any io.save(path, saved, _) returned _ { identical(path, out) and saved == file }
-}
-
-spec fn has_warned_of_saved_demo(out: Path) -> Bool {
-  any demo.encode(written) returned file { has_warned_of(written) and has_saved(out, file) }
-}
-
 fn run_trim(source: Path, options: Trim) {
   // The streams are checked early, since a mistake in the options is reported before any reading.
   report_file = options.report?.path()
@@ -167,15 +99,6 @@ fn run_trim(source: Path, options: Trim) {
   for input in inputs { protect.from_stdout(input) }
 
   trim_file(source, options.request(), options.out.path(), report_file)
-}
-
-// The report's file is read to see if it's a demo. One that is has to stay as it was.
-fn trim_inputs(source: Path, report_file: Path?) -> List<Path> {
-  path = report_file else return [source]
-
-  // `save_report` meets this failure again, and reports it.
-  has_demo = protect.is_demo(path) catch _ { false }
-  if has_demo { [source, path] } else { [source] }
 }
 
 fn trim_file(source: Path, request: Request, out: Path, report_file: Path?) {
@@ -254,34 +177,6 @@ fn trim_file(source: Path, request: Request, out: Path, report_file: Path?) {
   deliver_report(text, report_file, source, out)
 }
 
-// Prints the report, even if it can't be saved.
-fn deliver_report(text: Str, report_file: Path?, source: Path, out: Path) {
-  claim if succeeds { io.printed() == text }
-  claim every io.save(_, saved, _) returned _ { saved == text }
-  claim if fails { fails Failure.write_failed(_) }
-
-  // Saving comes first, since a reader that stops early, such as `head`, ends the program.
-  if report_file is some(path) {
-    save_report(path, text, source, out) catch failure {
-      print(text)
-      fail failure
-    }
-  }
-
-  print(text)
-}
-
-fn save_report(path: Path, text: Str, source: Path, out: Path) {
-  protect.demos_from_report_file(path, source, out)
-
-  // If it's standard output, printing fills it, and saving too could put the report there twice.
-  if not protect.is_same_file(path, standard_output) {
-    save(path, text)
-  } else if has_contents(path) {
-    fail Failure.write_failed("{path.text()}: it's standard output too, so it can't be replaced")
-  }
-}
-
 fn show(source: Path) {
   claim if succeeds {
     any io.read(path, _) returned contents {
@@ -328,6 +223,57 @@ fn pack(folder: Path, out: Path) {
   print(report.summary(packed, file.size) + report.warnings(packed.tour))
 }
 
+// The report's file is read to see if it's a demo. One that is has to stay as it was.
+fn trim_inputs(source: Path, report_file: Path?) -> List<Path> {
+  path = report_file else return [source]
+
+  // `save_report` meets this failure again, and reports it.
+  has_demo = protect.is_demo(path) catch _ { false }
+  if has_demo { [source, path] } else { [source] }
+}
+
+// Prints the report, even if it can't be saved.
+fn deliver_report(text: Str, report_file: Path?, source: Path, out: Path) {
+  claim if succeeds { io.printed() == text }
+  claim every io.save(_, saved, _) returned _ { saved == text }
+  claim if fails { fails Failure.write_failed(_) }
+
+  // Saving comes first, since a reader that stops early, such as `head`, ends the program.
+  if report_file is some(path) {
+    save_report(path, text, source, out) catch failure {
+      print(text)
+      fail failure
+    }
+  }
+
+  print(text)
+}
+
+fn save_report(path: Path, text: Str, source: Path, out: Path) {
+  protect.demos_from_report_file(path, source, out)
+
+  // If it's standard output, printing fills it, and saving too could put the report there twice.
+  if not protect.is_same_file(path, standard_output) {
+    save(path, text)
+  } else if has_contents(path) {
+    fail Failure.write_failed("{path.text()}: it's standard output too, so it can't be replaced")
+  }
+}
+
+fn has_contents(path: Path) -> Bool {
+  found = io.stat(path) catch e { fail Failure.write_failed(e.unquoted()) }
+  found is some(stat) and stat.kind is :file and stat.size > 0
+}
+
+// Reads an input, unless a message, the report or saving `out` would change it.
+fn protect_and_read(input: Path, out: Path?) -> List<u8> {
+  protect.from_stderr(input)
+  file = read(input)
+  protect.from_stdout(input)
+  if out is some(path) { protect.from_out(input, path) }
+  file
+}
+
 // Reads tour.json, and checks the streams early against the pictures that it names, since a mistake
 // may be reported before they're all read. tour.json's own last two checks can fail with a message,
 // so they wait until that's known to harm no picture.
@@ -361,20 +307,6 @@ fn decode(file: [u8], source: Path) -> Demo {
   demo.decode(file) catch e { fail Failure.bad_input("{source.text()}: {e.message}") }
 }
 
-// Reads an input, unless a message, the report or saving `out` would change it.
-fn protect_and_read(input: Path, out: Path?) -> List<u8> {
-  protect.from_stderr(input)
-  file = read(input)
-  protect.from_stdout(input)
-  if out is some(path) { protect.from_out(input, path) }
-  file
-}
-
-fn has_contents(path: Path) -> Bool {
-  found = io.stat(path) catch e { fail Failure.write_failed(e.unquoted()) }
-  found is some(stat) and stat.kind is :file and stat.size > 0
-}
-
 fn read(source: Path) -> List<u8> {
   io.read(source) catch e { fail Failure.bad_input(e.unquoted()) }
 }
@@ -388,3 +320,74 @@ fn print(text: Str) {
     fail Failure.write_failed("the report is incomplete: {e.unquoted()}")
   }
 }
+
+// Whether what's been printed ends with this demo's dead ends and unreachable screens.
+spec fn has_warned_of(checked: Demo) -> Bool {
+  io.printed() is some(printed) and any report.warnings(_) returned text {
+    printed.ends_with(text)
+      and utf8_chars(text) == report.as_printed(report.due_warnings(checked.tour))
+  }
+}
+
+spec fn has_saved(out: Path, file: [u8]) -> Bool {
+  any io.save(path, saved, _) returned _ { identical(path, out) and saved == file }
+}
+
+spec fn has_warned_of_saved_demo(out: Path) -> Bool {
+  any demo.encode(written) returned file { has_warned_of(written) and has_saved(out, file) }
+}
+
+// Nothing is written until the output is known to be none of the files that were read.
+claim before io.save(out, _, _) {
+  every io.read(source, _) returned _ { io.is_same_file(source, out) returned false }
+}
+
+// No file that was saved is saved over, as the client's demo would be by its report. That's asked
+// once the file exists, since a missing file is never the same as another.
+claim before io.save(later, _, _) {
+  after io.save(earlier, _, _) returned _ {
+    io.is_same_file(earlier, later) returned false
+      or io.is_same_file(later, null_device) returned true
+  }
+}
+
+spec fn is_seen_to_be_no_demo(path: Path) -> Bool {
+  is_ordinary(path) returned false or every contents: List<u8> {
+    if io.holds(path.display(), contents) { not contents.starts_with("CLKDEMO") }
+  }
+}
+
+// Nothing replaces a demo but the demo or the picture that --out asks for.
+claim before io.save(target, saved, _) {
+  (any demo.encode(_) returned file { saved == file })
+    or (any ppm.encode(_) returned file { saved == file })
+    or is_seen_to_be_no_demo(target)
+}
+
+// A report is never printed into a file that was saved, unless both are thrown away.
+claim before io.with_stdout(_) {
+  every io.save(out, _, _) returned _ {
+    io.is_same_file(out, standard_output) returned false
+      or io.is_same_file(out, null_device) returned true
+  }
+}
+
+// Whether the stream is known to be none of the ordinary files that were read.
+spec fn misses_inputs(stream: Path) -> Bool {
+  every io.read(source, _) returned _ {
+    io.is_same_file(source, stream) returned false or is_ordinary(source) returned false
+  }
+}
+
+// Neither a report nor a message is printed into an input, and if one would be, nothing is saved.
+claim before io.with_stdout(_) { misses_inputs(standard_output) }
+claim before io.report(_, _) { misses_inputs(standard_error) }
+claim before io.save(_, _, _) { misses_inputs(standard_output) }
+claim before io.save(_, _, _) { misses_inputs(standard_error) }
+
+claim before io.save(_, _, _) { io.with_stdout never called }
+
+claim never uses files except [files.read, io.save]
+claim never uses Stdout except [cli.read, cli.report, io.with_stdout]
+claim never uses Log except [cli.report, io.report]
+claim never uses Stderr except [cli.report]
