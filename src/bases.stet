@@ -5,7 +5,6 @@
 import parallel
 import splitmix
 import ./geometry { Dimensions }
-import ./picture { Picture }
 import ./runs { Run }
 import ./scan { Scan }
 
@@ -15,30 +14,25 @@ const cells_per_batch = 256  // A comparison can give up after each batch.
 
 // For each cell of a picture, from the line `top` down, a hash of its pixels and how many runs it
 // takes.
-type Survey { top: Size, columns: Size, hashes: List<u32>, run_counts: List<u16> }
+pub type Survey { top: Size, columns: Size, hashes: List<u32>, run_counts: List<u16> }
 
-// A base is none where a white screen is as good as any earlier picture.
-pub fn choose(dimensions: Dimensions, pictures: [Picture]) -> List<Size?> {
-  require every picture in pictures { picture.dimensions == dimensions }
-  claim result.size == pictures.size
-  claim every index, choice in result {
-    if choice is some(base) { base < index }
-  }
-
-  choose_by(dimensions, pictures.map(picture => survey(picture)))
-}
-
-// The same, for the pictures that these frames draw. A base is a position in `frames`.
+// Picks bases for the pictures that these frames draw. A base is a position in `frames`.
 pub fn choose_for_frames(scanned: Scan, frames: [Size]) -> List<Size?> {
   claim result.size == frames.size
   claim every index, choice in result {
     if choice is some(base) { base < index }
   }
 
-  choose_by(scanned.film.dimensions, survey_frames(scanned, frames))
+  choose(scanned.film.dimensions, survey_frames(scanned, frames))
 }
 
-fn choose_by(dimensions: Dimensions, surveys: [Survey]) -> List<Size?> {
+// Returns the position of each surveyed screen's base, or none where white is as good as any.
+pub fn choose(dimensions: Dimensions, surveys: [Survey]) -> List<Size?> {
+  claim result.size == surveys.size
+  claim every index, choice in result {
+    if choice is some(base) { base < index }
+  }
+
   white_row = runs.pack(runs.white_line(dimensions.width))
   var blank = Survey.of_lines(dimensions.width, 0, dimensions.height)
   for y in 0..dimensions.height { blank.add(white_row, y) }
@@ -89,13 +83,6 @@ simd fn batch_cost(wanted: [u32], base: [u32], run_counts: [u16]) -> u32 {
   total
 }
 
-fn survey(picture: Picture) -> Survey {
-  var whole = Survey.of_lines(picture.dimensions.width, 0, picture.dimensions.height)
-  for y, row in picture.rows { whole.add(row.value, y) }
-
-  whole
-}
-
 // Surveys each row of cells by itself, for all the frames at once.
 fn survey_frames(scanned: Scan, frames: [Size]) -> List<Survey> {
   claim result.size == frames.size
@@ -120,7 +107,7 @@ fn survey_frames(scanned: Scan, frames: [Size]) -> List<Survey> {
 }
 
 // An empty survey of the lines from `top` to just before `bottom`.
-fn Survey.of_lines(width: Size, top: Size, bottom: Size) -> Survey {
+pub fn Survey.of_lines(width: Size, top: Size, bottom: Size) -> Survey {
   columns = width.ceil_div(cell_width)
   cell_count = columns * (bottom - top).ceil_div(cell_height)
   Survey {
@@ -131,7 +118,8 @@ fn Survey.of_lines(width: Size, top: Size, bottom: Size) -> Survey {
   }
 }
 
-fn Survey.add(edit self, row: [Run], y: Size) {
+// Takes in line `y` of the screen.
+pub fn Survey.add(edit self, row: [Run], y: Size) {
   first_cell = (y - @top) / cell_height * @columns
   var x = 0
   for run in row {

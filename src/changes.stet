@@ -2,7 +2,6 @@
 import parallel
 import ./film { Film }
 import ./geometry { Area, Coordinate, covers, longest_side }
-import ./picture { Picture }
 import ./runs { Color }
 import ./scan { Scan }
 
@@ -12,31 +11,6 @@ const widest_gap = 32  // Changes in a row that are this close share a rectangle
 // A rectangle takes in up to this many unchanged pixels each time it grows.
 const most_waste = 1024
 const growing_count = 64  // Only the latest rectangles can grow, which keeps the search short.
-
-pub fn changed_areas(before: Picture, after: Picture) -> List<Area> {
-  require before.dimensions == after.dimensions
-  claim every area in result { area.is_within(after.dimensions) }
-  claim every x: Int {
-    every y: Int {
-      covers(result, x, y) or before.color_at(x, y) == after.color_at(x, y)
-    }
-  }
-
-  var areas = List<Area>()
-  for line in 0..after.dimensions.height {
-    invariant every area in areas { area.is_within(after.dimensions) }
-    invariant every x: Int {
-      every y in 0..line {
-        covers(areas, x, y) or before.color_at(x, y) == after.color_at(x, y)
-      }
-    }
-
-    if before.rows[line] == after.rows[line] { continue }
-    add_all(edit areas, changed_spans(before.row(line), after.row(line), line))
-  }
-
-  areas
-}
 
 // Whether the areas cover all that differs between two frames in line `y`.
 pub spec fn covers_changes(areas: [Area], whole: Film, before: Size?, after: Size, y: Int) -> Bool {
@@ -87,7 +61,7 @@ pub fn changed_areas_of_frames(
 }
 
 // The changes in row `y`, as areas that are one pixel high.
-fn changed_spans(before: [Color], after: [Color], y: Coordinate) -> List<Area> {
+pub fn changed_spans(before: [Color], after: [Color], y: Coordinate) -> List<Area> {
   require before.size == after.size <= longest_side and y < longest_side
   claim every span in result { span.right <= after.size and span.bottom == y + 1 }
   claim every x in 0..after.size { covers(result, x, y) or before[x] == after[x] }
@@ -106,7 +80,8 @@ fn changed_spans(before: [Color], after: [Color], y: Coordinate) -> List<Area> {
   spans
 }
 
-fn add_all(edit areas: List<Area>, spans: [Area]) {
+// Takes one row's spans into the rectangles that the rows above it made.
+pub fn add_all(edit areas: List<Area>, spans: [Area]) {
   claim every x: Int {
     every y: Int {
       if covers(old areas, x, y) or covers(spans, x, y) { covers(areas, x, y) }

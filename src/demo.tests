@@ -1,12 +1,13 @@
 import codec
 import ./outlines { outline }
+import ./pack_pixels
 import ./sketches { pictures_of, sketch }
 
 fn sample() -> Demo {
   pictures = [sketch(["ab".repeat(50)]), sketch(["ab".repeat(49) + "cd"])]
   Demo {
     tour: outline(["a required >b @", "b #x ending <a"]),
-    film: Film.of(pictures[0].dimensions, pictures),
+    film: pack_pixels.store(pictures[0].dimensions, pictures),
   }
 }
 

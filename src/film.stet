@@ -1,7 +1,6 @@
 // The pixels of a whole demo, as they're stored: a frame for each screen.
 part proofs/film
 
-import parallel
 import ./bases
 import ./changes
 import ./geometry { Dimensions }
@@ -87,8 +86,8 @@ pub spec fn Film.hides_nothing(self) -> Bool {
   }
 }
 
-// Returns the film that `Film.of` would make of these frames' pictures, without holding those. It
-// reuses no stored patch, since a patch can hold pixels that a later one covers.
+// Returns the film that `pack_pixels.store` would make of these frames' pictures, without holding
+// those. It reuses no stored patch, since a patch can hold pixels that a later one covers.
 pub fn Film.keep(self, kept: [Size]) -> Film {
   require every index in kept { index < @frames.size }
   claim result.dimensions == @dimensions and result.frames.size == kept.size
@@ -137,49 +136,4 @@ pub fn Film.keep(self, kept: [Size]) -> Film {
   }
 
   film
-}
-
-pub fn Film.of(dimensions: Dimensions, pictures: [Picture]) -> Film {
-  require every picture in pictures { picture.dimensions == dimensions }
-  claim result.dimensions == dimensions and result.frames.size == pictures.size
-  claim every index, picture in pictures { result.draws(index, picture) }
-  claim result.hides_nothing()
-
-  blank = Picture.blank(dimensions)
-  chosen = bases.choose(dimensions, pictures)
-  frames = parallel.filled_by(pictures.size, index => {
-    under = if chosen[index] is some(base) { pictures[base] } else { blank }
-    Frame { base: chosen[index], patches: patches_between(under, pictures[index]) }
-  })
-
-  film = Film { dimensions, frames }
-  prove every index, picture in pictures { film.draws(index, picture) } by {
-    draws_by_steps(film, pictures, index)
-  }
-
-  film
-}
-
-fn patches_between(under: Picture, wanted: Picture) -> List<Patch> {
-  require under.dimensions == wanted.dimensions
-  claim every patch in result {
-    patch.area.is_within(wanted.dimensions) and wanted.shows(patch)
-  }
-
-  claim every x: Int {
-    every y: Int {
-      painted(result, under.color_at(x, y), x, y) == wanted.color_at(x, y)
-    }
-  }
-
-  patches = wanted.crop(changes.changed_areas(under, wanted))
-  prove every x: Int {
-    every y: Int {
-      painted(patches, under.color_at(x, y), x, y) == wanted.color_at(x, y)
-    }
-  } by {
-    crops_paint_the_color(patches, wanted.color_at(x, y), under.color_at(x, y), x, y)
-  }
-
-  patches
 }

@@ -1,9 +1,10 @@
 import ./geometry { Area }
+import ./pack_pixels
 import ./sketches { pictures_of, sketch }
 
 // The part of a one-line sketch from `left` to `right`.
 fn patch(line: Str, left: Int, right: Int) -> Patch {
-  sketch([line]).crop([Area { left, top: 0, right, bottom: 1 }])[0]
+  pack_pixels.crop(sketch([line]), [Area { left, top: 0, right, bottom: 1 }])[0]
 }
 
 test "each frame is drawn over its base, and a later patch covers an earlier one" {
@@ -43,7 +44,7 @@ test "a survivor of a removed base is drawn the same, without the pixels that it
 test "a survivor is stored as changes to another, and not whole" {
   page = "ab".repeat(100)
   pictures = [page, "$".repeat(200), page[..199] + "c"].map(line => sketch([line]))
-  expect Film.of(pictures[0].dimensions, pictures).keep([0, 2]).frames[1]
+  expect pack_pixels.store(pictures[0].dimensions, pictures).keep([0, 2]).frames[1]
     == Frame { base: 0, patches: [patch("c".repeat(200), 199, 200)] }
 }
 
@@ -83,5 +84,5 @@ test "any cut draws what a plain canvas does, and stores what its survivors alon
 
   trimmed = Film { dimensions, frames }.keep(kept)
   expect pictures_of(trimmed) == survivors
-  expect trimmed == Film.of(dimensions, survivors)
+  expect trimmed == pack_pixels.store(dimensions, survivors)
 }

@@ -1,5 +1,5 @@
 // What a screen looks like, and the rectangles that change one screen into another.
-import ./geometry { Area, Dimensions, crossings }
+import ./geometry { Area, Dimensions }
 import ./runs { Color, Run, expanded }
 
 // A rectangle of pixels, and where it goes.
@@ -73,19 +73,4 @@ pub fn Picture.set_row(edit self, y: Int, pixels: [Color]) {
   }
 
   @rows[y] = Frozen.of(runs.pack(pixels))
-}
-
-// Returns a patch for each area. A row is unpacked only once, however many of them cross it.
-pub fn Picture.crop(self, areas: [Area]) -> List<Patch> {
-  require every area in areas { area.is_within(@dimensions) }
-  claim result.size == areas.size
-  claim every at, patch in result { patch.area == areas[at] and @shows(patch) }
-
-  crossing = crossings(areas, @dimensions.height)
-  lines = List.filled_by(crossing.size, y => if crossing[y].is_empty() { [] } else { @row(y) })
-  areas.map(area => {
-    rows =
-      List.filled_by(area.height(), row => runs.pack(lines[area.top + row][area.left..area.right]))
-    Patch { area, rows }
-  })
 }

@@ -1,7 +1,9 @@
+import ./pack_pixels
 import ./sketches { sketch }
 
 test "a patch is painted where it was cropped from" {
-  patch = sketch(["abcd", "efgh", "ijkl"]).crop([Area { left: 1, top: 1, right: 3, bottom: 3 }])[0]
+  page = sketch(["abcd", "efgh", "ijkl"])
+  patch = pack_pixels.crop(page, [Area { left: 1, top: 1, right: 3, bottom: 3 }])[0]
   (y, painted) = each((1, ".fg."), (2, ".jk."))
   var pixels = sketch(["...."]).row(0)
   patch.paint(edit pixels, y)

@@ -1,8 +1,8 @@
 // Makes a demo from a recording: a tour.json, and a picture for each screen.
 import json { Json }
 import ./demo { Demo }
-import ./film { Film }
 import ./geometry { Area, Coordinate, Dimensions, Side }
+import ./pack_pixels
 import ./picture { Picture }
 import ./tour { Button, Feature, Role, Screen, Tour }
 
@@ -91,7 +91,7 @@ pub fn pack<E>(source: [u8], load: fn(Str) -> Picture fails E) -> Demo {
     buttons: screen.buttons.map(button => screen.resolve(button, positions, dimensions)),
   })
 
-  Demo { tour: Tour { screens }, film: Film.of(dimensions, pictures) }
+  Demo { tour: Tour { screens }, film: pack_pixels.store(dimensions, pictures) }
 }
 
 spec fn are_positions(positions: Map<Text, Size>, screens: [RecordedScreen]) -> Bool {

@@ -1,6 +1,6 @@
 import random
-import ./film { Film }
 import ./outlines { outline }
+import ./pack_pixels
 import ./request { Request, Route }
 import ./sketches { sketch }
 
@@ -47,7 +47,7 @@ test "a covered button isn't a way out" {
 // What's reported of a tour whose screens are all blank.
 fn edits_of(screens: [Str], request: Request) -> Text {
   blanks = screens.map(_ => sketch([" ".repeat(8)]))
-  whole = Demo { tour: outline(screens), film: Film.of(blanks[0].dimensions, blanks) }
+  whole = Demo { tour: outline(screens), film: pack_pixels.store(blanks[0].dimensions, blanks) }
   edits(whole, request, trim.without(whole, request))
 }
 
@@ -104,7 +104,7 @@ fn reported_parts(pages: [Page]) -> List<Text> {
   pictures = pages.map(page => sketch(page.rows.map(row => row.utf8() else panic("it's ASCII"))))
   whole = Demo {
     tour: outline(names.map(name => name[..])),
-    film: Film.of(pictures[0].dimensions, pictures),
+    film: pack_pixels.store(pictures[0].dimensions, pictures),
   }
 
   printed = edits(whole, request, trim.without(whole, request)).lines().map(line => Text(line))

@@ -1,5 +1,6 @@
 import ./film { Frame }
 import ./geometry { Dimensions }
+import ./pack_pixels { crop }
 import ./sketches { sketch }
 
 const page = ["abcd", "efgh", "ijkl"]
@@ -12,8 +13,8 @@ fn sample() -> Film {
   Film {
     dimensions: Dimensions { width: 4, height: 3 },
     frames: [
-      Frame { base: none, patches: dots.crop([Area { left: 0, top: 0, right: 3, bottom: 3 }]) },
-      Frame { base: 0, patches: sketch(page).crop([middle]) + dots.crop([stripe]) },
+      Frame { base: none, patches: crop(dots, [Area { left: 0, top: 0, right: 3, bottom: 3 }]) },
+      Frame { base: 0, patches: crop(sketch(page), [middle]) + crop(dots, [stripe]) },
       Frame { base: 0, patches: [] },
     ],
   }
@@ -30,5 +31,5 @@ test "areas are cropped from what a frame draws, even where they overlap" {
   scanned = sample()
   second = sketch(["... ", "..g ", ".jk "])
   expect Scan.of(scanned).crop([1, 2], [[middle, stripe], []])
-    == [second.crop([middle, stripe]), []]
+    == [crop(second, [middle, stripe]), []]
 }

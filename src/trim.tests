@@ -1,7 +1,7 @@
 // Random tours and requests. Each screen is named by its position in the whole tour.
 import random
-import ./film { Film }
 import ./outlines { outline }
+import ./pack_pixels
 import ./report
 import ./request { Route }
 import ./sketches { sketch }
@@ -26,7 +26,7 @@ fn random_demo(edit rng: random.Rng) -> Demo {
   pictures = rows.map(row => sketch([row]))
   Demo {
     tour: outline(lines.map(line => line[..])),
-    film: Film.of(pictures[0].dimensions, pictures),
+    film: pack_pixels.store(pictures[0].dimensions, pictures),
   }
 }
 

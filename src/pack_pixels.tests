@@ -1,6 +1,4 @@
-import ./film { Film, Frame }
-import ./geometry { Dimensions }
-import ./picture { Patch }
+import ./runs { Color }
 import ./sketches { sketch }
 
 fn with_boxes(boxes: [Area]) -> Picture {
