@@ -1,30 +1,18 @@
-// Picks the earlier picture that each one is cheapest to store as changes to.
+// Picks the earlier screen that each one is cheapest to store as changes to, for `pack` and `trim`.
 //
 // This only estimates, by comparing hashes of small cells. A poor choice costs bytes, and can't
 // change a pixel.
-import parallel
 import splitmix
 import ./geometry { Dimensions }
 import ./runs { Run }
-import ./scan { Scan }
 
 const cell_width = 64
-const cell_height = 16
+pub const cell_height = 16
 const cells_per_batch = 256  // A comparison can give up after each batch.
 
 // For each cell of a picture, from the line `top` down, a hash of its pixels and how many runs it
 // takes.
 pub type Survey { top: Size, columns: Size, hashes: List<u32>, run_counts: List<u16> }
-
-// Picks bases for the pictures that these frames draw. A base is a position in `frames`.
-pub fn choose_for_frames(scanned: Scan, frames: [Size]) -> List<Size?> {
-  claim result.size == frames.size
-  claim every index, choice in result {
-    if choice is some(base) { base < index }
-  }
-
-  choose(scanned.film.dimensions, survey_frames(scanned, frames))
-}
 
 // Returns the position of each surveyed screen's base, or none where white is as good as any.
 pub fn choose(dimensions: Dimensions, surveys: [Survey]) -> List<Size?> {
@@ -83,29 +71,6 @@ simd fn batch_cost(wanted: [u32], base: [u32], run_counts: [u16]) -> u32 {
   total
 }
 
-// Surveys each row of cells by itself, for all the frames at once.
-fn survey_frames(scanned: Scan, frames: [Size]) -> List<Survey> {
-  claim result.size == frames.size
-
-  Dimensions { width, height } = scanned.film.dimensions
-  bands = parallel.filled_by(height.ceil_div(cell_height), band => {
-    (top, bottom) = (band * cell_height, min((band + 1) * cell_height, height))
-    var parts = List.filled(frames.size, Survey.of_lines(width, top, bottom))
-    for y in top..bottom {
-      lines = scanned.lines(y)
-      for at, edit part in parts { part.add(runs.pack(lines[frames[at]].value), y) }
-    }
-
-    parts
-  })
-
-  List.filled_by(frames.size, at => Survey {
-    ..bands[0][at],
-    hashes: bands.flat_map(parts => parts[at].hashes),
-    run_counts: bands.flat_map(parts => parts[at].run_counts),
-  })
-}
-
 // An empty survey of the lines from `top` to just before `bottom`.
 pub fn Survey.of_lines(width: Size, top: Size, bottom: Size) -> Survey {
   columns = width.ceil_div(cell_width)
@@ -135,6 +100,12 @@ pub fn Survey.add(edit self, row: [Run], y: Size) {
       x = end
     }
   }
+}
+
+// Adds the survey of the next lines down. This one has to end with a whole row of cells.
+pub fn Survey.append(edit self, below: Survey) {
+  @hashes.extend(below.hashes)
+  @run_counts.extend(below.run_counts)
 }
 
 fn scrambled(n: Size) -> u32 { u32.wrap(splitmix.mix(u64(n))) }

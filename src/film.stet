@@ -1,12 +1,20 @@
 // The pixels of a whole demo, as they're stored: a frame for each screen.
+//
+// scan.stet draws a film. There are two ways to make one, since the commands start from different
+// things:
+//
+// - pack_pixels.stet is `pack`'s. It has every recorded picture, and works on one at a time.
+// - trim_pixels.stet is `trim`'s. It has only a film, whose pictures may not fit in memory, so it
+//   works on one line at a time, of all the frames together.
+//
+// Both take the same steps: survey each screen, choose its base, find the areas that changed, and
+// crop those. They share the two that make choices, bases.stet and changes.stet, so they make the
+// same film of the same screens. film.tests checks one against the other, so keep them apart.
 part proofs/film
 
-import ./bases
-import ./changes
 import ./geometry { Dimensions }
 import ./picture { Patch, Picture }
 import ./runs { Color, expanded }
-import ./scan { Scan }
 
 // Patches that are painted, in order, over an earlier frame, or over white if there's no base.
 pub data Frame { base: Size?, patches: List<Patch> }
@@ -45,30 +53,6 @@ pub spec fn Film.draws_line(self, index: Int, y: Int, line: [Color]) -> Bool {
   line.size == @dimensions.width and every x, color in line { color == @color_at(index, x, y) }
 }
 
-// Returns the picture of one frame.
-pub fn Film.draw(self, index: Size) -> Picture {
-  require index < @frames.size
-  claim @draws(index, result)
-
-  scanned = Scan.of(self)
-  var picture = Picture.blank(@dimensions)
-  for line in 0..@dimensions.height {
-    invariant every y in 0..line {
-      every x in 0..@dimensions.width { picture.color_at(x, y) == @color_at(index, x, y) }
-    }
-
-    picture.set_row(line, scanned.lines(line)[index].value)
-  }
-
-  prove every x: Int {
-    every y: Int { picture.color_at(x, y) == @color_at(index, x, y) }
-  } by {
-    white_outside(self, index, x, y)
-  }
-
-  picture
-}
-
 // Whether every pixel that the patch stores is what the frame draws there.
 pub spec fn Film.shows(self, index: Int, patch: Patch) -> Bool {
   every y in patch.area.top..patch.area.bottom {
@@ -84,56 +68,4 @@ pub spec fn Film.hides_nothing(self) -> Bool {
   every index, frame in @frames {
     every patch in frame.patches { @shows(index, patch) }
   }
-}
-
-// Returns the film that `pack_pixels.store` would make of these frames' pictures, without holding
-// those. It reuses no stored patch, since a patch can hold pixels that a later one covers.
-pub fn Film.keep(self, kept: [Size]) -> Film {
-  require every index in kept { index < @frames.size }
-  claim result.dimensions == @dimensions and result.frames.size == kept.size
-  claim every now, was in kept {
-    every x: Int {
-      every y: Int { result.color_at(now, x, y) == @color_at(was, x, y) }
-    }
-  }
-
-  claim result.hides_nothing()
-
-  scanned = Scan.of(self)
-  chosen = bases.choose_for_frames(scanned, kept)
-  unders = chosen.map(choice => choice.map(base => kept[base]))
-  var patches = scanned.crop(kept, changes.changed_areas_of_frames(scanned, unders, kept))
-  spec cropped = patches
-  prove every now, was in kept {
-    every x: Int {
-      every y: Int {
-        painted(cropped[now], @color_under(unders[now], x, y), x, y) == @color_at(was, x, y)
-      }
-    }
-  } by {
-    white_outside(self, was, x, y)
-    white_outside(self, unders[now] else was, x, y)
-    crops_paint_the_color(cropped[now], @color_at(was, x, y), @color_under(unders[now], x, y), x, y)
-  }
-
-  var frames = List<Frame>()
-  for now, own in take patches {
-    invariant frames.size == now
-    invariant every done, frame in frames {
-      frame.base == chosen[done] and frame.patches == cropped[done]
-    }
-
-    frames.push(Frame { base: chosen[now], patches: own })
-  }
-
-  film = Film { dimensions: @dimensions, frames }
-  prove every now, was in kept {
-    every x: Int {
-      every y: Int { film.color_at(now, x, y) == @color_at(was, x, y) }
-    }
-  } by {
-    keeps_by_steps(film, self, kept, now)
-  }
-
-  film
 }

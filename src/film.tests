@@ -1,6 +1,7 @@
 import ./geometry { Area }
 import ./pack_pixels
 import ./sketches { pictures_of, sketch }
+import ./trim_pixels
 
 // The part of a one-line sketch from `left` to `right`.
 fn patch(line: Str, left: Int, right: Int) -> Patch {
@@ -36,7 +37,7 @@ test "a survivor of a removed base is drawn the same, without the pixels that it
     ],
   }
 
-  kept = film.keep([1])
+  kept = trim_pixels.store(film, [1])
   expect pictures_of(kept) == [sketch(["abcd"])]
   expect stored_colors(film).has('$') and not stored_colors(kept).has('$')
 }
@@ -44,7 +45,7 @@ test "a survivor of a removed base is drawn the same, without the pixels that it
 test "a survivor is stored as changes to another, and not whole" {
   page = "ab".repeat(100)
   pictures = [page, "$".repeat(200), page[..199] + "c"].map(line => sketch([line]))
-  expect pack_pixels.store(pictures[0].dimensions, pictures).keep([0, 2]).frames[1]
+  expect trim_pixels.store(pack_pixels.store(pictures[0].dimensions, pictures), [0, 2]).frames[1]
     == Frame { base: 0, patches: [patch("c".repeat(200), 199, 200)] }
 }
 
@@ -82,7 +83,7 @@ test "any cut draws what a plain canvas does, and stores what its survivors alon
     picture
   })
 
-  trimmed = Film { dimensions, frames }.keep(kept)
+  trimmed = trim_pixels.store(Film { dimensions, frames }, kept)
   expect pictures_of(trimmed) == survivors
   expect trimmed == pack_pixels.store(dimensions, survivors)
 }

@@ -14,6 +14,7 @@ import ./protect { is_ordinary, null_device, standard_error, standard_output }
 import ./recording
 import ./report
 import ./request { Request, Route }
+import ./scan { Scan }
 import ./trim
 
 // Cuts features out of a recorded click-through demo.
@@ -203,7 +204,7 @@ fn draw(source: Path, name: Str, out: Path) {
 
   shown = decode(protect_and_read(source, out), source)
   index = shown.tour.index_of(name) else fail Failure.bad_input("no screen is named \"{name}\"")
-  save(out, ppm.encode(shown.film.draw(index)))
+  save(out, ppm.encode(Scan.of(shown.film).picture_of(index)))
 }
 
 fn pack(folder: Path, out: Path) {

@@ -1,5 +1,5 @@
 import ./runs { Color }
-import ./sketches { sketch }
+import ./sketches { pictures_of, sketch }
 
 fn with_boxes(boxes: [Area]) -> Picture {
   patches = boxes.map(area => {
@@ -8,7 +8,7 @@ fn with_boxes(boxes: [Area]) -> Picture {
   })
 
   frames: List<Frame> = [Frame { base: none, patches }]
-  Film { dimensions: Dimensions { width: 1920, height: 1080 }, frames }.draw(0)
+  pictures_of(Film { dimensions: Dimensions { width: 1920, height: 1080 }, frames })[0]
 }
 
 expect changed_areas(sketch(["ab", "cd"]), sketch(["ab", "cd"])).is_empty()

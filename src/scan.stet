@@ -3,9 +3,9 @@
 // A small film can stand for more pictures than fit in memory, but a line of a frame depends only
 // on the same line of its base. So lines can be drawn, used and dropped in any order, on any core.
 import parallel
-import ./film { Film, painted }
-import ./geometry { Area, crossing, crossings }
-import ./picture { Patch }
+import ./film { Film, painted, white_outside }
+import ./geometry { crossing, crossings }
+import ./picture { Patch, Picture }
 import ./runs { Color }
 
 // A frame shares the line with its base unless it paints on it.
@@ -61,6 +61,30 @@ pub fn Scan.lines(self, y: Size) -> List<Line> {
   lines
 }
 
+// Returns the picture of one frame. This works out every frame's lines and keeps only that one's,
+// so it takes as long for the first frame as for the last.
+pub fn Scan.picture_of(self, index: Size) -> Picture {
+  require index < @film.frames.size
+  claim @film.draws(index, result)
+
+  var picture = Picture.blank(@film.dimensions)
+  for line in 0..@film.dimensions.height {
+    invariant every y in 0..line {
+      every x in 0..@film.dimensions.width { picture.color_at(x, y) == @film.color_at(index, x, y) }
+    }
+
+    picture.set_row(line, @lines(line)[index].value)
+  }
+
+  prove every x: Int {
+    every y: Int { picture.color_at(x, y) == @film.color_at(index, x, y) }
+  } by {
+    white_outside(@film, index, x, y)
+  }
+
+  picture
+}
+
 fn with_patches(under: [Color], patches: [Patch], painters: [Size], y: Size) -> List<Color> {
   proved require painters == painters_of(patches, y)
   proved require every patch in patches { patch.area.right <= under.size }
@@ -98,35 +122,4 @@ proof fn others_paint_nothing(patches: [Patch], count: Int, under: Color, x: Int
   decreases count
 
   if count > 0 { others_paint_nothing(patches, count - 1, under, x, y) }
-}
-
-// For each of the frames, returns what it draws in each of its own list of areas.
-pub fn Scan.crop(self, frames: [Size], areas: [List<Area>]) -> List<List<Patch>> {
-  require frames.size == areas.size
-  claim result.size == frames.size
-  claim every now, patches in result {
-    patches.size == areas[now].size and every at, patch in patches {
-      patch.area == areas[now][at] and @film.shows(frames[now], patch)
-    }
-  }
-
-  height = @film.dimensions.height
-  crossed = parallel.map(areas, own => crossings(own, height))
-  pieces = parallel.filled_by(height, y => {
-    lines = @lines(y)
-    List.filled_by(frames.size, now => crossed[now][y].map(at => {
-      area = areas[now][at]
-      runs.pack(lines[frames[now]].value[area.left..area.right])
-    }))
-  })
-
-  parallel.filled_by(frames.size, now => List.filled_by(areas[now].size, at => {
-    area = areas[now][at]
-    rows = List.filled_by(area.height(), row => {
-      y = area.top + row
-      pieces[y][now][crossed[now][y].find(at) else panic("an area crosses its own lines")]
-    })
-
-    Patch { area, rows }
-  }))
 }

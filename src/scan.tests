@@ -1,14 +1,14 @@
 import ./film { Frame }
-import ./geometry { Dimensions }
+import ./geometry { Area, Dimensions }
 import ./pack_pixels { crop }
 import ./sketches { sketch }
 
 const page = ["abcd", "efgh", "ijkl"]
-const middle = Area { left: 1, top: 1, right: 3, bottom: 3 }
-const stripe = Area { left: 0, top: 0, right: 2, bottom: 2 }
+pub const middle = Area { left: 1, top: 1, right: 3, bottom: 3 }
+pub const stripe = Area { left: 0, top: 0, right: 2, bottom: 2 }
 
 // The second frame paints two patches that overlap, and the third changes nothing of the first.
-fn sample() -> Film {
+pub fn sample() -> Film {
   dots = sketch(["....", "....", "...."])
   Film {
     dimensions: Dimensions { width: 4, height: 3 },
@@ -25,11 +25,4 @@ test "each line is drawn over the base's, which stays as it was" {
   scanned = sample()
   expect Scan.of(scanned).lines(y).map(line => line.value)
     == ["... ", painted_over, "... "].map(line => sketch([line]).row(0))
-}
-
-test "areas are cropped from what a frame draws, even where they overlap" {
-  scanned = sample()
-  second = sketch(["... ", "..g ", ".jk "])
-  expect Scan.of(scanned).crop([1, 2], [[middle, stripe], []])
-    == [crop(second, [middle, stripe]), []]
 }

@@ -3,10 +3,12 @@ import ./film { Film }
 import ./geometry { Dimensions }
 import ./picture { Picture }
 import ./runs { Color }
+import ./scan { Scan }
 
 // What each frame draws.
 pub fn pictures_of(drawn: Film) -> List<Picture> {
-  List.filled_by(drawn.frames.size, index => drawn.draw(index))
+  scanned = Scan.of(drawn)
+  List.filled_by(drawn.frames.size, index => scanned.picture_of(index))
 }
 
 // A space is white, and any other character's color is its code.

@@ -4,6 +4,7 @@ import ./demo { Demo }
 import ./prune
 import ./request { Request }
 import ./tour { Tour }
+import ./trim_pixels
 
 // Screen `n` of the trimmed demo was screen `kept[n]` of the whole one.
 pub data Trimmed { demo: Demo, kept: List<Size> }
@@ -43,5 +44,6 @@ pub fn without(whole: Demo, request: Request) -> Trimmed {
 
   full = cut.apply(whole.tour, request)
   left = if request.should_prune { prune.apply(whole.tour, request, full) } else { full }
-  Trimmed { demo: Demo { tour: left.tour, film: whole.film.keep(left.kept) }, kept: left.kept }
+  film = trim_pixels.store(whole.film, left.kept)
+  Trimmed { demo: Demo { tour: left.tour, film }, kept: left.kept }
 }
