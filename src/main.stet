@@ -146,7 +146,7 @@ fn trim_file(source: Path, request: Request, out: Path, report_file: Path?) {
   claim if succeeds {
     io.printed() is some(printed) and any io.read(path, _) returned contents {
       any trim.without(_, _) returned left {
-        any report.parts_shown(_, _, _) returned text {
+        any report.search_for_glimpses(_, _, _) returned text {
           identical(path, source)
             and left.is_faithful(demo.decode(contents), request)
             and report.lists_glimpses(text, demo.decode(contents), request, left.kept)
@@ -169,9 +169,9 @@ fn trim_file(source: Path, request: Request, out: Path, report_file: Path?) {
   trimmed = trim.without(whole, request) catch e { fail Failure.refused(report.refusal(e)) }
   file = demo.encode(trimmed.demo)
   text = report.of_trim(whole, original.size, request, trimmed, file.size)
-  prove any report.parts_shown(_, _, _) returned parts {
-    text.contains(parts)
-      and report.lists_glimpses(parts, demo.decode(original), request, trimmed.kept)
+  prove any report.search_for_glimpses(_, _, _) returned glimpsed {
+    text.contains(glimpsed)
+      and report.lists_glimpses(glimpsed, demo.decode(original), request, trimmed.kept)
   }
 
   save(out, file)

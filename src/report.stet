@@ -56,17 +56,20 @@ pub fn of_trim(
   trimmed_size: Size,
 ) -> Text {
   proved require whole.tour.is_selection(trimmed.kept)
-  claim any parts_shown(_, _, _) returned listed_parts {
-    result.contains(listed_parts) and lists_glimpses(listed_parts, whole, request, trimmed.kept)
+  claim any search_for_glimpses(_, _, _) returned glimpsed {
+    result.contains(glimpsed) and lists_glimpses(glimpsed, whole, request, trimmed.kept)
   }
 
   claim any warnings(_) returned ending {
     result.ends_with(ending) and utf8_chars(ending) == as_printed(due_warnings(trimmed.demo.tour))
   }
 
-  savings(whole, whole_size, trimmed, trimmed_size)
-    + edits(whole, request, trimmed)
-    + warnings(trimmed.demo.tour)
+  opening = savings(whole, whole_size, trimmed, trimmed_size)
+    + removed_screens(whole.tour, request, trimmed.kept)
+  glimpsed = search_for_glimpses(whole, request, trimmed.kept)
+  text = opening + glimpsed + repairs(whole, request, trimmed) + warnings(trimmed.demo.tour)
+  prove appears_at(text, glimpsed, opening.size)
+  text
 }
 
 fn savings(whole: Demo, whole_size: Size, trimmed: Trimmed, trimmed_size: Size) -> Text {
@@ -75,64 +78,73 @@ fn savings(whole: Demo, whole_size: Size, trimmed: Trimmed, trimmed_size: Size) 
   "Kept {screens}, in {trimmed_size.with_noun("byte")}, {comparison} {whole_size.with_commas()}.\n"
 }
 
-// The screens that a cut removed, those that show parts of them, those that it rebuilt, the buttons
-// that it changed, and the routes that it had no use for.
-pub fn edits(whole: Demo, request: Request, trimmed: Trimmed) -> Text {
-  proved require whole.tour.is_selection(trimmed.kept)
-  claim any parts_shown(_, _, _) returned listed_parts {
-    result.contains(listed_parts) and lists_glimpses(listed_parts, whole, request, trimmed.kept)
-  }
-
-  survivors = Set.of(trimmed.kept)
-  (before, after) = (whole.tour, trimmed.demo.tour)
-  var rebuilt = List<Text>(), redirected = List<Text>(), disabled = List<Text>()
-  for now, was in trimmed.kept {
-    screen = after.screens[now]
-    if whole.film.frames[was].base is some(base) and not survivors.has(base) {
-      storage = storage_of(trimmed.demo.film.frames[now], after)
-      rebuilt.push("{screen.name}: was over {before.screens[base].name}, now stored {storage}")
-    }
-
-    for index, button in screen.buttons {
-      old_button = before.screens[was].buttons[index]
-      old_target = old_button.target else continue
-      if survivors.has(old_target) { continue }
-      line = "{screen.name}: {label_of(old_button)} led to {before.screens[old_target].name}"
-      match button.target {
-        some(target) => redirected.push("{line}, now to {after.screens[target].name}")
-        none => disabled.push(line)
-      }
-    }
-  }
-
-  removed = before.indexes_where(index => not survivors.has(index)).map(index => {
-    screen = before.screens[index]
+fn removed_screens(whole: Tour, request: Request, kept: [Size]) -> Text {
+  survivors = Set.of(kept)
+  removed = whole.indexes_where(index => not survivors.has(index)).map(index => {
+    screen = whole.screens[index]
     screen.name + if request.bans(screen) { "" } else { " (pruned)" }
   })
 
-  removals = lines(listing("Removed screens", removed))
-  parts = parts_shown(whole, request, trimmed.kept)
-  repairs = lines(
-    listing("Rebuilt screens", rebuilt)
-      + listing("Redirected buttons", redirected)
-      + listing("Disabled buttons", disabled)
-      + listing("Unused routes", unused_routes(before, request, trimmed))
-  )
-
-  text = removals + parts + repairs
-  prove appears_at(text, parts, removals.size)
-  text
+  lines(listing("Removed screens", removed))
 }
 
-fn unused_routes(whole: Tour, request: Request, trimmed: Trimmed) -> List<Text> {
-  var unused = request.destinations(whole)
+// The screens that a cut rebuilt, the buttons that it changed, and the routes that it had no use
+// for.
+fn repairs(whole: Demo, request: Request, trimmed: Trimmed) -> Text {
+  changed = changed_buttons(whole.tour, trimmed)
+  redirected = changed.filter(change => change.leads_to is not none)
+  disabled = changed.filter(change => change.leads_to is none)
+  lines(
+    listing("Rebuilt screens", rebuilt_screens(whole, trimmed))
+      + listing("Redirected buttons", redirected.map(change => change.line(whole.tour)))
+      + listing("Disabled buttons", disabled.map(change => change.line(whole.tour)))
+      + listing("Unused routes", unused_routes(whole.tour, request, changed))
+  )
+}
+
+// A line for each survivor whose base was removed.
+fn rebuilt_screens(whole: Demo, trimmed: Trimmed) -> List<Text> {
+  (screens, survivors) = (whole.tour.screens, Set.of(trimmed.kept))
+  var rebuilt = List<Text>()
   for now, was in trimmed.kept {
-    for index, button in trimmed.demo.tour.screens[now].buttons {
-      before = whole.screens[was].buttons[index].target else continue
-      if button.target is some(target) and unused[before] == trimmed.kept[target] {
-        unused[before] = none
-      }
+    if whole.film.frames[was].base is some(base) and not survivors.has(base) {
+      storage = storage_of(trimmed.demo.film.frames[now], trimmed.demo.tour)
+      rebuilt.push("{screens[was].name}: was over {screens[base].name}, now stored {storage}")
     }
+  }
+
+  rebuilt
+}
+
+// A survivor's button that led to a removed screen. All of its numbers are positions in the whole
+// tour, and `leads_to` is none if it's now disabled.
+data ChangedButton { screen: Size, button: Size, led_to: Size, leads_to: Size? }
+
+fn changed_buttons(whole: Tour, trimmed: Trimmed) -> List<ChangedButton> {
+  survivors = Set.of(trimmed.kept)
+  var changed = List<ChangedButton>()
+  for now, was in trimmed.kept {
+    for at, button in trimmed.demo.tour.screens[now].buttons {
+      led_to = whole.screens[was].buttons[at].target else continue
+      if survivors.has(led_to) { continue }
+      leads_to = button.target.map(target => trimmed.kept[target])
+      changed.push(ChangedButton { screen: was, button: at, led_to, leads_to })
+    }
+  }
+
+  changed
+}
+
+fn ChangedButton.line(self, whole: Tour) -> Text {
+  screen = whole.screens[@screen]
+  past = "{screen.name}: {label_of(screen.buttons[@button])} led to {whole.screens[@led_to].name}"
+  if @leads_to is some(target) { "{past}, now to {whole.screens[target].name}" } else { past }
+}
+
+fn unused_routes(whole: Tour, request: Request, changed: [ChangedButton]) -> List<Text> {
+  var unused = request.destinations(whole)
+  for change in changed {
+    if unused[change.led_to] == change.leads_to { unused[change.led_to] = none }
   }
 
   var routes = List<Text>()
@@ -168,7 +180,9 @@ pub spec fn due_glimpse_line(glimpse: Glimpse, whole: Tour) -> [u8] {
     + glimpse.bounds.label()
 }
 
-pub fn parts_shown(whole: Demo, request: Request, kept: [Size]) -> Text {
+// Lists the survivors that show parts of banned screens. Unlike the rest of the report, this is
+// costly, since it draws every screen and compares them square by square.
+pub fn search_for_glimpses(whole: Demo, request: Request, kept: [Size]) -> Text {
   proved require whole.tour.is_selection(kept)
   claim lists_glimpses(result, whole, request, kept)
 

@@ -44,11 +44,11 @@ test "a covered button isn't a way out" {
   expect warnings(outline(["a ending @b", "b <a^ @"])) == "Dead ends (1):\n  b: no way out\n"
 }
 
-// What's reported of a tour whose screens are all blank.
-fn edits_of(screens: [Str], request: Request) -> Text {
+// The repairs that are reported of a tour whose screens are all blank.
+fn repairs_of(screens: [Str], request: Request) -> Text {
   blanks = screens.map(_ => sketch([" ".repeat(8)]))
   whole = Demo { tour: outline(screens), film: pack_pixels.store(blanks[0].dimensions, blanks) }
-  edits(whole, request, trim.without(whole, request))
+  repairs(whole, request, trim.without(whole, request))
 }
 
 fn cut_with(routes: [(Text, Text)]) -> Request {
@@ -58,7 +58,7 @@ fn cut_with(routes: [(Text, Text)]) -> Request {
 test "a route that no button takes is listed once, in the order of the screens that are routed" {
   // The next button only passes through y, and the one button to z is b's own.
   screens: [Str] = ["a >x", "x #x >y", "z #x", "y #x >b", "b @z"]
-  expect edits_of(screens, cut_with([("y", "b"), ("z", "b"), ("y", "b")])).ends_with("""
+  expect repairs_of(screens, cut_with([("y", "b"), ("z", "b"), ("y", "b")])).ends_with("""
     Redirected buttons (1):
       a: next "next" led to x, now to b
     Disabled buttons (1):
@@ -72,7 +72,7 @@ test "a route that no button takes is listed once, in the order of the screens t
 
 test "a route is used even by a covered button, or by one that's out of reach" {
   screens: [Str] = ["a @x^ @b", "x #x", "y #x", "b", "draft @y"]
-  expect not edits_of(screens, cut_with([("x", "b"), ("y", "b")])).contains("Unused")
+  expect not repairs_of(screens, cut_with([("x", "b"), ("y", "b")])).contains("Unused")
 }
 
 type Fate = kept | cut | dropped | pruned
@@ -107,8 +107,9 @@ fn reported_parts(pages: [Page]) -> List<Text> {
     film: pack_pixels.store(pictures[0].dimensions, pictures),
   }
 
-  printed = edits(whole, request, trim.without(whole, request)).lines().map(line => Text(line))
-  rest = printed[1 + pages.count(page => page.fate is not :kept)..]
+  trimmed = trim.without(whole, request)
+  printed = of_trim(whole, 0, request, trimmed, 0).trim_suffix(warnings(trimmed.demo.tour))
+  rest = printed.lines()[2 + pages.count(page => page.fate is not :kept)..].map(line => Text(line))
   copy rest[..rest.find_where(line => line.starts_with("Rebuilt screens")) else rest.size]
 }
 

@@ -58,11 +58,11 @@ fn for_random_trims(seed: u64, check: fn(Demo, Request)) {
   }
 }
 
-type Outcome = refused(Text) | written(file: List<u8>, edits: Text)
+type Outcome = refused(Text) | written(file: List<u8>, printed: Text)
 
 fn outcome(whole: Demo, asked: Request) -> Outcome {
   left = without(whole, asked) catch e { return :refused(report.refusal(e)) }
-  :written(demo.encode(left.demo), report.edits(whole, asked, left))
+  :written(demo.encode(left.demo), report.of_trim(whole, 0, asked, left, 0))
 }
 
 test "neither the order of the options nor a repeat changes anything" (seed: u64) {
@@ -123,7 +123,8 @@ test "a route changes just the buttons that led to its screen, or is listed as u
     expect left.demo.tour.screens.map(screen => screen.buttons)
       == screens.map(screen => screen.buttons)
     items = unused.map(route => "  {route.from}={route.to}\n").sorted()
-    listed: Str? = report.edits(whole, asked, left).cut_text("Unused routes").1
+    printed = report.of_trim(whole, 0, asked, left, 0)
+    listed: Str? = printed.trim_suffix(report.warnings(left.demo.tour)).cut_text("Unused routes").1
     expect listed == if items.is_empty() { none } else { " ({items.size}):\n{items.join("")}" }
   })
 }
