@@ -1,4 +1,4 @@
-// Removes the screens that are cut or dropped from a tour, or refuses to.
+// Removes the banned screens from a tour, or refuses to.
 part proofs/cut
 
 import ./detours { Detours, Paths }

@@ -94,12 +94,12 @@ test "a route can save a cut, or get it refused" {
   ])
 }
 
-test "a route is refused unless it leads from a removed screen to one survivor that was in reach" {
+test "a route is refused unless it leads from a banned screen to one survivor that was in reach" {
   whole: [Str] = ["a >x @y @b @draft^ @c", "x #x", "y", "b", "c", "draft"]
   expect routed(whole, [("z", "a"), ("x", "d"), ("y", "d")]) fails :unknown_screens(["d", "z"])
   expect routed(whole, [("b", "a"), ("y", "y")]) fails :routes_from_survivors(["y", "b"])
-  expect routed(whole, [("x", "y"), ("y", "x")], ["y"]) fails :routes_to_removed(["x", "y"])
-  expect routed(whole, [("x", "x")]) fails :routes_to_removed(["x"])
+  expect routed(whole, [("x", "y"), ("y", "x")], ["y"]) fails :routes_to_banned(["x", "y"])
+  expect routed(whole, [("x", "x")]) fails :routes_to_banned(["x"])
   expect routed(whole, [("x", "draft")]) fails :routes_to_unreachable(["draft"])
   expect routed(whole, [("x", "b"), ("y", "a"), ("x", "c")], ["y"]) fails :routes_disagree(["x"])
 }

@@ -142,7 +142,7 @@ fn trim_file(source: Path, request: Request, out: Path, report_file: Path?) {
   // Once the demo is written, nothing keeps its report from being printed.
   claim after io.save(_, _, _) returned _ { io.with_stdout called }
 
-  // The report lists just the survivors that show parts of cut or dropped screens.
+  // The report lists just the survivors that show parts of banned screens.
   claim if succeeds {
     io.printed() is some(printed) and any io.read(path, _) returned contents {
       any trim.without(_, _) returned left {

@@ -38,8 +38,8 @@ pub fn apply(whole: Tour, request: Request, full: Cut) -> Cut {
   claim result.strands_nothing(whole)
   claim result.breaks_no_click(whole) and result.reveals_nothing(whole)
 
-  lost = Set.of(full.tour.unreachable().map(now => full.kept[now]))
-  kept = whole.indexes_where(was => not request.bans(whole.screens[was]) and not lost.has(was))
+  pruned = Set.of(full.tour.unreachable().map(now => full.kept[now]))
+  kept = whole.indexes_where(was => not request.bans(whole.screens[was]) and not pruned.has(was))
   prove every was: Size { kept.has(was) == full.reaches(was) }
   spec no_clicks = tour.Clicks { count: 0 }
   prove full.tour.reaches_within(start, no_clicks.count) and kept.has(start)

@@ -36,7 +36,7 @@ pub fn refusal(reason: Refusal) -> Text {
     :removes_required(names) => ("the cut would remove these required screens", names)
     :routes_from_survivors(names) =>
       ("these screens are routed, but neither cut nor dropped", names)
-    :routes_to_removed(names) => ("a route leads to these screens, which are cut or dropped", names)
+    :routes_to_banned(names) => ("a route leads to these screens, which are cut or dropped", names)
     :routes_to_unreachable(names) =>
       ("a route leads to these screens, which couldn't be reached before", names)
     :routes_disagree(names) => ("these screens are routed to more than one place", names)
@@ -157,13 +157,13 @@ fn unused_routes(whole: Tour, request: Request, changed: [ChangedButton]) -> Lis
   routes
 }
 
-// Whether the text lists just the survivors that share a square with a cut or dropped screen.
+// Whether the text lists just the survivors that share a square with a banned screen.
 pub spec fn lists_glimpses(text: [u8], whole: Demo, request: Request, kept: [Size]) -> Bool {
   screens = whole.tour.screens
-  secrets = range_list(0, screens.size).filter(index => is_banned(screens[index], request))
+  banned = range_list(0, screens.size).filter(index => is_banned(screens[index], request))
   any found: List<Glimpse> {
     items = found.map(glimpse => due_glimpse_line(glimpse, whole.tour))
-    glimpses.are_exact(found, whole.film, kept, secrets)
+    glimpses.are_exact(found, whole.film, kept, banned)
       and utf8_chars(text) == as_printed(listed("Screens that show parts of removed ones", items))
   }
 }
@@ -175,7 +175,7 @@ pub spec fn due_glimpse_line(glimpse: Glimpse, whole: Tour) -> [u8] {
     + ": "
     + count
     + " of "
-    + name_at(whole, glimpse.removed)
+    + name_at(whole, glimpse.banned)
     + ", within "
     + glimpse.bounds.label()
 }
@@ -186,9 +186,9 @@ pub fn search_for_glimpses(whole: Demo, request: Request, kept: [Size]) -> Text 
   proved require whole.tour.is_selection(kept)
   claim lists_glimpses(result, whole, request, kept)
 
-  // A pruned screen is no secret, and mustn't crowd out one that is.
-  secrets = whole.tour.indexes_where(index => request.bans(whole.tour.screens[index]))
-  found = glimpses.find(whole, kept, secrets)
+  // A pruned screen needn't be kept from the client, and mustn't crowd out one that has to be.
+  banned = whole.tour.indexes_where(index => request.bans(whole.tour.screens[index]))
+  found = glimpses.find(whole, kept, banned)
   items = found.map(glimpse => glimpse_line(glimpse, whole.tour))
   lines(listing("Screens that show parts of removed ones", items))
 }
@@ -196,7 +196,7 @@ pub fn search_for_glimpses(whole: Demo, request: Request, kept: [Size]) -> Text 
 fn glimpse_line(glimpse: Glimpse, whole: Tour) -> Text {
   claim result == due_glimpse_line(glimpse, whole)
 
-  squares = "{glimpse.square_count.with_noun("square")} of {whole.screens[glimpse.removed].name}"
+  squares = "{glimpse.square_count.with_noun("square")} of {whole.screens[glimpse.banned].name}"
   "{whole.screens[glimpse.survivor].name}: {squares}, within {glimpse.bounds.label()}"
 }
 

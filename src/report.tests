@@ -80,11 +80,11 @@ type Fate = kept | cut | dropped | pruned
 // A screen with a byte for each pixel.
 data Page { rows: List<List<u8>>, fate: Fate }
 
-const parts_heading = "Screens that show parts of removed ones"
+const glimpses_heading = "Screens that show parts of removed ones"
 
 // That heading and its list in a cut's report, if they come right after the removed screens. Each
 // screen is named by its position, and each one that's kept has a link to the next.
-fn reported_parts(pages: [Page]) -> List<Text> {
+fn reported_glimpses(pages: [Page]) -> List<Text> {
   var names = List.filled_by(pages.size, at => "{at}"), request = Request {}, latest = 0
   for at, page in pages {
     match page.fate {
@@ -118,21 +118,21 @@ fn Page.square(self, left: Int, top: Int) -> List<u8> {
 }
 
 // The top left corner of each square that the two share.
-fn shared_corners(survivor: Page, removed: Page, first: Page) -> List<(Int, Int)> {
+fn shared_corners(survivor: Page, banned: Page, first: Page) -> List<(Int, Int)> {
   var corners = List<(Int, Int)>()
   for top in 0..first.rows.size by 8 {
     for left in 0..first.rows[0].size by 8 {
       pixels = survivor.square(left, top)
       if Set.of(pixels).size == 1 or pixels == first.square(left, top) { continue }
-      if pixels == removed.square(left, top) { corners.push((left, top)) }
+      if pixels == banned.square(left, top) { corners.push((left, top)) }
     }
   }
 
   corners
 }
 
-// A slow model of that list, which compares every survivor with every removed screen.
-fn expected_parts(pages: [Page]) -> List<Text> {
+// A slow model of that list, which compares every survivor with every banned screen.
+fn expected_glimpses(pages: [Page]) -> List<Text> {
   var found = List<(Int, Int, Text)>()
   for at, survivor in pages {
     if survivor.fate is not :kept { continue }
@@ -154,7 +154,7 @@ fn expected_parts(pages: [Page]) -> List<Text> {
   }
 
   if found.is_empty() { return [] }
-  ["{parts_heading} ({found.size}):"] + found.sorted().map(entry => entry.2)
+  ["{glimpses_heading} ({found.size}):"] + found.sorted().map(entry => entry.2)
 }
 
 // Each page is an earlier one or a blank, with a few boxes on it. They're then shuffled, so that a
@@ -190,13 +190,13 @@ fn random_pages(edit rng: random.Rng) -> List<Page> {
   pages
 }
 
-test "any cut's report lists just the survivors that share squares with secret screens" (
+test "any cut's report lists just the survivors that share squares with banned screens" (
   seed: u64,
 ) {
   var rng = random.new(seed)
   for _ in 0..5 {
     pages = random_pages(edit rng)
-    expect reported_parts(pages) == expected_parts(pages)
+    expect reported_glimpses(pages) == expected_glimpses(pages)
   }
 }
 
@@ -204,27 +204,28 @@ fn one_row(pixels: Str, fate: Fate = :kept) -> Page { Page { rows: [copy pixels.
 
 test "a count of 1,000 squares has a comma" {
   page = "ab".repeat(4000)
-  expect reported_parts([one_row(" ".repeat(8000)), one_row(page), one_row(page, :cut)])
-    == ["{parts_heading} (1):", "  1: 1,000 squares of 2, within 8000x1 at 0,0"]
+  expect reported_glimpses([one_row(" ".repeat(8000)), one_row(page), one_row(page, :cut)])
+    == ["{glimpses_heading} (1):", "  1: 1,000 squares of 2, within 8000x1 at 0,0"]
 }
 
 test "a square is shared even if the two rows are split into runs at different places" {
   // A run has at most 256 pixels, so these are split at 256 and at 259.
   (page, dialog) = ("a".repeat(263) + "b", "ccc" + "a".repeat(260) + "b")
-  expect reported_parts([one_row(" ".repeat(264)), one_row(page, :cut), one_row(dialog)])
-    == ["{parts_heading} (1):", "  2: 1 square of 1, within 8x1 at 256,0"]
+  expect reported_glimpses([one_row(" ".repeat(264)), one_row(page, :cut), one_row(dialog)])
+    == ["{glimpses_heading} (1):", "  2: 1 square of 1, within 8x1 at 256,0"]
 }
 
-test "a part of a removed screen isn't listed if it's moved, or is on the first screen" {
+test "a part of a banned screen isn't listed if it's moved, or is on the first screen" {
   page = one_row("abababab        ", :cut)
-  expect reported_parts([one_row(" ".repeat(16)), page, one_row("        abababab")]).is_empty()
-  expect reported_parts([one_row("ababababcccccccc"), page, one_row("abababab        ")]).is_empty()
+  expect reported_glimpses([one_row(" ".repeat(16)), page, one_row("        abababab")]).is_empty()
+  expect reported_glimpses([one_row("ababababcccccccc"), page, one_row("abababab        ")])
+    .is_empty()
 }
 
 test "a pruned screen doesn't crowd out a dropped one, and isn't listed itself" {
   (blank, dialog) = (one_row(" ".repeat(24)), "ababababcdcdcdcdefefefef")
-  (draft, secret) = (one_row(dialog, :pruned), one_row(dialog[..8] + " ".repeat(16), :dropped))
-  expect reported_parts([blank, draft, secret, one_row(dialog)])
-    == ["{parts_heading} (1):", "  3: 1 square of 2, within 8x1 at 0,0"]
-  expect reported_parts([blank, draft, one_row(dialog)]).is_empty()
+  (draft, dropped) = (one_row(dialog, :pruned), one_row(dialog[..8] + " ".repeat(16), :dropped))
+  expect reported_glimpses([blank, draft, dropped, one_row(dialog)])
+    == ["{glimpses_heading} (1):", "  3: 1 square of 2, within 8x1 at 0,0"]
+  expect reported_glimpses([blank, draft, one_row(dialog)]).is_empty()
 }

@@ -1,4 +1,11 @@
 // What's asked of a trim, and the mistakes in that which show before anything is cut.
+//
+// In all of the code, a screen is:
+//
+// - banned if the request cuts one of its features, or drops it
+// - pruned if it isn't banned, but --prune takes it out because no viewer could get to it
+// - removed if it's banned or pruned
+// - a survivor otherwise, and `kept` lists the survivors' positions in the whole demo
 import ./tour { Screen, Tour, start }
 
 // Sends the buttons that led to one screen to another. Both are names.
@@ -18,7 +25,7 @@ pub type Refusal =
   | unknown_screens(List<Text>)
   | removes_required(List<Text>)
   | routes_from_survivors(List<Text>)
-  | routes_to_removed(List<Text>)
+  | routes_to_banned(List<Text>)
   | routes_to_unreachable(List<Text>)
   | routes_disagree(List<Text>)
   | strands_required(List<Text>)
@@ -115,8 +122,8 @@ fn Request.check_routes(self, whole: Tour) {
   kept = whole.screens.filter(screen => sources.has(screen.name) and not @bans(screen))
   if not kept.is_empty() { fail Refusal.routes_from_survivors(names_of(kept)) }
 
-  removed = whole.screens.filter(screen => targets.has(screen.name) and @bans(screen))
-  if not removed.is_empty() { fail Refusal.routes_to_removed(names_of(removed)) }
+  banned = whole.screens.filter(screen => targets.has(screen.name) and @bans(screen))
+  if not banned.is_empty() { fail Refusal.routes_to_banned(names_of(banned)) }
 
   hidden = whole.unreachable().filter(index => targets.has(whole.screens[index].name))
   if not hidden.is_empty() { fail Refusal.routes_to_unreachable(whole.names(hidden)) }
