@@ -123,11 +123,6 @@ pub spec fn Tour.ends_at(self, screen: Int) -> Bool {
 
 // The screens that a viewer can get to, and from which no clicks lead to an ending, in order.
 pub fn Tour.dead_ends(self) -> List<Size> {
-  claim every screen in result { screen < @screens.size }
-  claim every screen in 0..@screens.size {
-    result.has(screen) == (@can_reach(screen) and not @can_finish(screen))
-  }
-
   claim result
     == range_list(0, @screens.size).filter(screen => @can_reach(screen) and not @can_finish(screen))
 
@@ -137,8 +132,6 @@ pub fn Tour.dead_ends(self) -> List<Size> {
 
 // The screens that a viewer can't get to, in order.
 pub fn Tour.unreachable(self) -> List<Size> {
-  claim every screen in result { screen < @screens.size }
-  claim every screen in 0..@screens.size { result.has(screen) == (not @can_reach(screen)) }
   claim result == range_list(0, @screens.size).filter(screen => not @can_reach(screen))
 
   reachable = @reachable()
@@ -153,12 +146,7 @@ pub spec fn Tour.is_selection(self, indexes: [Size]) -> Bool {
 }
 
 pub fn Tour.indexes_where(self, passes: fn(Size) -> Bool) -> List<Size> {
-  claim every screen in result { screen < @screens.size }
-  claim every screen in 0..@screens.size { result.has(screen) == passes(screen) }
   claim result == range_list(0, @screens.size).filter(screen => passes(screen))
-  claim every i in 0..result.size {
-    every j in 0..i { result[j] < result[i] }
-  }
 
   var indexes = List<Size>()
   for screen in 0..@screens.size {
