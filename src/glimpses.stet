@@ -139,7 +139,7 @@ fn shared_squares(whole: Film, kept: [Size], banned: [Size]) -> List<Square> {
 
   scanned = Scan.of(whole)
   rows = parallel.filled_by(whole.dimensions.height.ceil_div(side), row => {
-    shared_in_row(whole, scanned, row, kept, banned)
+    shared_in_row(scanned, row, kept, banned)
   })
 
   prove every area: Area {
@@ -151,44 +151,40 @@ fn shared_squares(whole: Film, kept: [Size], banned: [Size]) -> List<Square> {
   rows.flat_map(squares => squares)
 }
 
-// The same, in one row of the grid. Only that row of each screen is drawn.
-fn shared_in_row(
-  whole: Film,
-  scanned: Scan,
-  row: Size,
-  kept: [Size],
-  banned: [Size],
-) -> List<Square> {
-  proved require whole.frames.size > 0 and scanned.film == whole
-  proved require row * side < whole.dimensions.height
-  proved require every screen in kept { screen < whole.frames.size }
-  proved require every screen in banned { screen < whole.frames.size }
-  claim every square in result { square.is_true(whole, kept, banned) }
+// The squares that any survivor shares in one row of the grid. Only that row of each screen is
+// drawn.
+fn shared_in_row(scanned: Scan, row: Size, kept: [Size], banned: [Size]) -> List<Square> {
+  proved require scanned.film.frames.size > 0
+  proved require row * side < scanned.film.dimensions.height
+  proved require every screen in kept { screen < scanned.film.frames.size }
+  proved require every screen in banned { screen < scanned.film.frames.size }
+  claim every square in result { square.is_true(scanned.film, kept, banned) }
   claim every area: Area {
-    if area.top == row * side and is_shared(area, whole, kept, banned) {
+    if area.top == row * side and is_shared(area, scanned.film, kept, banned) {
       any square in result { square.area == area }
     }
   }
 
   tiles = tiles_in_row(scanned, row)
   var squares = List<Square>()
-  for column in 0..whole.dimensions.width.ceil_div(side) {
+  for column in 0..scanned.film.dimensions.width.ceil_div(side) {
     invariant every area: Area {
       if area.top == row * side
           and area.left < column * side
-          and is_shared(area, whole, kept, banned) {
+          and is_shared(area, scanned.film, kept, banned) {
         any square in squares { square.area == area }
       }
     }
 
-    square = compare(area_at(whole.dimensions, column, row), tiles, column, kept, banned)
+    square = compare(area_at(scanned.film.dimensions, column, row), tiles, column, kept, banned)
     prove every at, survivor in kept {
       every other, source in banned {
-        (square.kept[at] == square.banned[other]) == shares(whole, survivor, source, square.area)
+        (square.kept[at] == square.banned[other])
+          == shares(scanned.film, survivor, source, square.area)
       }
     } by {
       tiles_tell_sharing(
-        whole,
+        scanned.film,
         square.area,
         survivor,
         source,

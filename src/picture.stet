@@ -47,7 +47,7 @@ pub fn Picture.blank(dimensions: Dimensions) -> Picture {
     every y: Int { result.color_at(x, y) == runs.white }
   }
 
-  row = Frozen.of(runs.pack(List.filled(dimensions.width, runs.white)))
+  row = Frozen.of(runs.pack(runs.white_line(dimensions.width)))
   Picture { dimensions, rows: List.filled(dimensions.height, row) }
 }
 
