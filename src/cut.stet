@@ -70,7 +70,7 @@ pub spec fn old_target(button: Button, kept: [Size]) -> Size? {
   if button.target is some(target) and target < kept.size { kept[target] } else { none }
 }
 
-// Whether the screens that it keeps are in order, and have the buttons that they should.
+// Whether the screens that the cut keeps are in order, and have the buttons that they should.
 pub spec fn Cut.is_rewired(self, whole: Tour, request: Request) -> Bool {
   whole.is_selection(@kept) and every now, was in @kept {
     is_rerouted(@tour.screens[now], whole.screens[was], @kept)

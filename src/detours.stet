@@ -6,7 +6,7 @@ import ./tour { Role, Tour }
 // The ways through a tour's removed screens, by buttons of one role.
 pub spec data Paths { whole: Tour, kept: List<Size>, role: Role }
 
-// Whether that many clicks are enough to get from the screen to the survivor, passing no other.
+// Whether `clicks` clicks are enough to get from the screen to the survivor, passing no other.
 pub spec fn Paths.joins(self, screen: Size, survivor: Size, clicks: Int) -> Bool {
   decreases clicks
 

@@ -125,7 +125,7 @@ fn trim_file(source: Path, request: Request, out: Path, report_file: Path?) {
     any report.of_trim(_, _, _, _, _) returned text { io.printed() == text }
   }
 
-  // It makes no whole picture, since a small file can stand for more of those than fit in memory.
+  // No whole picture is made, since a small file can stand for more of those than fit in memory.
   claim never uses Picture.blank
 
   claim io.save.calls.size <= 2

@@ -82,8 +82,8 @@ data Page { rows: List<List<u8>>, fate: Fate }
 
 const glimpses_heading = "Screens that show parts of removed ones"
 
-// That heading and its list in a cut's report, if they come right after the removed screens. Each
-// screen is named by its position, and each one that's kept has a link to the next.
+// The heading and the list of glimpses in a cut's report, if they come right after the removed
+// screens. Each screen is named by its position, and each one that's kept has a link to the next.
 fn reported_glimpses(pages: [Page]) -> List<Text> {
   var names = List.filled_by(pages.size, at => "{at}"), request = Request {}, latest = 0
   for at, page in pages {
@@ -131,7 +131,7 @@ fn shared_corners(survivor: Page, banned: Page, first: Page) -> List<(Int, Int)>
   corners
 }
 
-// A slow model of that list, which compares every survivor with every banned screen.
+// A slow model of the list of glimpses, which compares every survivor with every banned screen.
 fn expected_glimpses(pages: [Page]) -> List<Text> {
   var found = List<(Int, Int, Text)>()
   for at, survivor in pages {

@@ -49,7 +49,7 @@ pub spec fn are_known(features: [Text], whole: Tour) -> Bool {
   }
 }
 
-// Whether it leads from a banned screen to a survivor that a viewer could already get to.
+// Whether the route leads from a banned screen to a survivor that a viewer could already get to.
 pub spec fn Route.suits(self, whole: Tour, request: Request) -> Bool {
   (any screen in whole.screens { screen.name == @from and is_banned(screen, request) })
     and any index, screen in whole.screens {
@@ -70,8 +70,8 @@ pub spec fn is_named(name: Text, whole: Tour) -> Bool {
   any screen in whole.screens { screen.name == name }
 }
 
-// Whether all that it names is in the tour, it spares the start and the required screens, and its
-// routes are allowed.
+// Whether all that the request names is in the tour, it spares the start and the required screens,
+// and its routes are allowed.
 pub spec fn Request.suits(self, whole: Tour) -> Bool {
   are_known(@features, whole)
     and (every name in @drops { is_named(name, whole) })
@@ -109,7 +109,7 @@ pub fn Request.check(self, whole: Tour) {
   if not @routes.is_empty() { @check_routes(whole) }
 }
 
-// Screens are named in the tour's order, whatever that of the routes.
+// A refusal names screens in the tour's order, whatever the order of the routes.
 fn Request.check_routes(self, whole: Tour) {
   proved require whole.has_distinct_names()
   proved require every route in @routes {
@@ -149,7 +149,7 @@ pub spec fn Request.destination(self, whole: Tour, from: Size) -> Size? {
   whole.screens.find_where(screen => screen.name == route.to)
 }
 
-// That, for each screen.
+// For each screen, where a route sends the buttons that led to it, or none if it has no route.
 pub fn Request.destinations(self, whole: Tour) -> List<Size?> {
   claim result.size == whole.screens.size
   claim every from, to in result { to == @destination(whole, from) }

@@ -41,7 +41,7 @@ pub fn unpack(runs: [Run]) -> List<Color> {
   pixels
 }
 
-// Like `unpack`, over pixels that are already there.
+// Overwrites the pixels with those that the runs stand for.
 pub simd fn unpack_into(edit pixels: [Color], runs: [Run]) {
   proved require pixels.size == expanded(runs).size
   claim pixels == expanded(runs)

@@ -107,7 +107,7 @@ fn with_patches(under: [Color], patches: [Patch], painters: [Size], y: Size) -> 
   pixels
 }
 
-// Like `painted`, with only the patches at these positions.
+// The color at a point, once just the patches at these positions have been painted over `under`.
 spec fn painted_by(painters: [Int], patches: [Patch], under: Color, x: Int, y: Int) -> Color {
   last = painters.last() else return under
   patch = patches.get(last) else return under

@@ -80,7 +80,7 @@ pub spec fn Tour.leads(self, from: Int, to: Int) -> Bool {
   }
 }
 
-// The same, by a button that has this role.
+// Whether one click on a button that has this role takes a viewer from one screen to the other.
 pub spec fn Tour.leads_by(self, role: Role, from: Int, to: Int) -> Bool {
   0 <= from < @screens.size and any index, button in @screens[from].buttons {
     button.role == role and button.target == to and @screens[from].can_click(index)

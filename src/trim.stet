@@ -9,7 +9,7 @@ import ./trim_pixels
 // Screen `n` of the trimmed demo was screen `kept[n]` of the whole one.
 pub data Trimmed { demo: Demo, kept: List<Size> }
 
-// Whether it has just the screens and the buttons that it should.
+// Whether the cut tour has just the screens and the buttons that it should.
 pub spec fn is_due(left: Cut, whole: Tour, request: Request) -> Bool {
   if not request.should_prune { return left.is_exact(whole, request) }
   left.is_rewired(whole, request) and any full: Cut {

@@ -29,7 +29,7 @@ proof fn path_remains(before: Paths, after: Paths, screen: Size, survivor: Size,
   }
 }
 
-// Whether fewer clicks than that led to a survivor that's now pruned.
+// Whether fewer than `clicks` clicks led from the screen to a survivor that's now pruned.
 spec fn met_pruned(before: Paths, after: Paths, screen: Size, clicks: Int) -> Bool {
   clicks > 0 and any pruned in before.kept {
     not after.kept.has(pruned) and before.joins(screen, pruned, clicks - 1)
@@ -92,7 +92,8 @@ proof fn detour_remains(
   }
 }
 
-// Its end in `full` is in reach, so is kept, and neither its route nor its detour changes.
+// A click leads to the same screen after pruning. That screen is in reach in `full`, so it's kept,
+// and neither the button's route nor its detour changes.
 proof fn click_remains(
   left: Cut,
   full: Cut,
