@@ -1,7 +1,7 @@
 // What a cut reports, and when it's refused.
 import server/scenarios { CommandResult, read_file, read_file_bytes, run_command, write_file }
 import ../main { failed, size_of, with_demo }
-import ./recordings { Screen, billing, button, done, help, home, plans, simple }
+import ./recordings { Screen, billing, button, done, forked, help, home, plans, simple }
 
 with scenarios
 
@@ -45,6 +45,26 @@ test "trim warns of the demo that it wrote, and show says the same of it" {
   })
 }
 
+test "at a fork, a redirect takes the earlier screen, and the other is reported as out of reach" {
+  reported = """
+    Kept 6 of 7 screens, in 3,578 bytes, down from 4,204.
+    Removed screens (1):
+      billing
+    Redirected buttons (1):
+      home: next "Next" led to billing, now to basic
+    Dead ends (2):
+      help: no way to an ending
+      faq: no way to an ending
+    Screens that can't be reached (1):
+      plan=pro
+
+    """
+  with_demo(forked, () => {
+    expect run_command("trim whole.demo --cut billing --out acme.demo")
+      == CommandResult { stdout: reported }
+  })
+}
+
 test "a demo that grows without its removed base is written, and the report says so" {
   // Each survivor changes its own stripe of the hub, so over another survivor it takes two stripes.
   stripes = List.filled(4, "ab".repeat(64))
@@ -80,6 +100,14 @@ test "a refused cut leaves the output as it was" {
     expect run_command("trim whole.demo -o client.demo")
       == failed(2, "trim needs at least one --cut, --drop or --prune")
     expect read_file("client.demo") == "earlier"
+  })
+}
+
+test "a misspelled feature gets the whole cut refused" {
+  with_demo(forked, () => {
+    expect run_command("trim whole.demo --cut billing --cut biling --out no.demo")
+      == failed(1, "refused: no screen has these features: biling")
+    expect read_file_bytes("no.demo") is none
   })
 }
 

@@ -1,7 +1,7 @@
 // Finishing a cut by hand, with --drop, --route and --prune.
 import server/scenarios { CommandResult, read_file_bytes, run_command }
 import ../main { bytes_of, failed, run_well, with_demo }
-import ./recordings { Screen, billing, button, done, help, home, plans, simple, unfinished }
+import ./recordings { Screen, billing, button, done, forked, help, home, plans, simple, unfinished }
 
 with scenarios
 
@@ -64,6 +64,26 @@ test "a route leads on to the required screen, where only a link did" {
     """
   with_demo(unfinished, () => {
     expect run_command("trim whole.demo --cut billing --route billing=upgrade --out client.demo")
+      == CommandResult { stdout: reported }
+  })
+}
+
+test "a route can pick the other branch of a fork, even if its name has an =" {
+  reported = """
+    Kept 6 of 7 screens, in 3,578 bytes, down from 4,204.
+    Removed screens (1):
+      billing
+    Redirected buttons (1):
+      home: next "Next" led to billing, now to plan=pro
+    Dead ends (2):
+      help: no way to an ending
+      faq: no way to an ending
+    Screens that can't be reached (1):
+      basic
+
+    """
+  with_demo(forked, () => {
+    expect run_command("trim whole.demo --cut billing --route billing=plan=pro --out zenith.demo")
       == CommandResult { stdout: reported }
   })
 }

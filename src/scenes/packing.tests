@@ -1,7 +1,7 @@
 // Packing a recording.
 import server/scenarios { CommandResult, read_file_bytes, run_command, write_file }
 import ../main { bytes_of, edit_tour, failed, with_demo, with_recording }
-import ./recordings { clients, dialogs, master, ragged, simple, unfinished }
+import ./recordings { clients, dialogs, forked, master, ragged, simple, unfinished }
 
 with scenarios
 
@@ -17,6 +17,29 @@ test "pack gives the demo's size and its warnings" {
   with_recording(screens, () => {
     expect run_command("pack crm --out whole.demo")
       == CommandResult { stdout: "{size} bytes.\nNo dead ends.\n{warning}" }
+  })
+}
+
+test "pack warns of a recording's dead ends" {
+  reported = """
+    7 screens of 16x8, in 4,204 bytes.
+    Dead ends (2):
+      help: no way to an ending
+      faq: no way to an ending
+
+    """
+  with_recording(forked, () => {
+    expect run_command("pack crm --out whole.demo") == CommandResult { stdout: reported }
+  })
+}
+
+test "pack refuses a misspelled name in tour.json, which would let a screen survive its cut" {
+  with_recording(forked, () => {
+    edit_tour(`"features":["billing"]`, `"feature":["billing"]`)
+    result = run_command("pack crm --out no.demo")
+    expect result == CommandResult { exit_code: 2, stderr: result.stderr }
+    expect result.stderr.contains("feature isn't allowed here")
+    expect read_file_bytes("no.demo") is none
   })
 }
 

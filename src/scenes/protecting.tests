@@ -2,7 +2,7 @@
 import file_details
 import server/scenarios { CommandResult, read_file, run_command, write_file }
 import ../main { bytes_of, failed, run_well, with_demo }
-import ./recordings { master, simple }
+import ./recordings { forked, master, simple }
 
 with scenarios
 
@@ -13,6 +13,8 @@ fn spared(file: Str, reported: Str) -> CommandResult {
 test "no command overwrites its input" {
   with_demo(simple, () => {
     expect run_command("trim whole.demo --cut billing -o crm/../whole.demo")
+      == failed(2, "--out would overwrite whole.demo")
+    expect run_command("trim whole.demo --cut billing --out ./whole.demo")
       == failed(2, "--out would overwrite whole.demo")
     expect run_command("draw whole.demo home -o ./whole.demo")
       == failed(2, "--out would overwrite whole.demo")
@@ -42,6 +44,18 @@ test "a report that can't be saved is still printed, and harms neither demo" {
       == CommandResult { ..failed(3, "{file}: {problem}"), stdout: plain.stdout }
     expect bytes_of("acme.demo") == bytes_of("plain.demo")
     expect bytes_of("whole.demo") == original
+  })
+}
+
+test "one name for --out and --report gets the demo, and the report is only printed" {
+  with_demo(forked, () => {
+    plain = run_command("trim whole.demo --cut billing --out acme.demo")
+    unsaved = failed(3, "both.demo: --report would overwrite the client's demo")
+    expect run_command("trim whole.demo --cut billing --out both.demo --report both.demo")
+      == CommandResult { ..unsaved, stdout: plain.stdout }
+    expect bytes_of("both.demo") == bytes_of("acme.demo")
+    expect run_command("draw both.demo basic --out basic.ppm") == CommandResult {}
+    expect bytes_of("basic.ppm") == bytes_of("crm/basic.ppm")
   })
 }
 

@@ -349,3 +349,28 @@ pub const master: List<Screen> = [
     buttons: [button("back", "Back", "reports", 0)],
   },
 ]
+
+// Billing forks to two plans, one of which has an = in its name. Help and faq lead only to each
+// other.
+pub const forked: List<Screen> = [
+  Screen {
+    name: "home",
+    pixels: squares("ma"),
+    buttons: [button("link", "Help", "help", 8), button("next", "Next", "billing", 0)],
+  },
+  Screen {
+    name: "billing",
+    pixels: squares("mb"),
+    features: ["billing"],
+    buttons: [button("next", "Pro", "plan=pro", 0), button("next", "Basic", "basic", 8)],
+  },
+  Screen { name: "basic", pixels: squares("mc"), buttons: [button("next", "Next", "sign-up", 0)] },
+  Screen {
+    name: "plan=pro",
+    pixels: squares("md"),
+    buttons: [button("next", "Next", "sign-up", 0)],
+  },
+  Screen { name: "help", pixels: squares("me"), buttons: [button("link", "More", "faq", 0)] },
+  Screen { name: "faq", pixels: squares("mf"), buttons: [button("back", "Back", "help", 0)] },
+  Screen { name: "sign-up", pixels: squares("mg"), required: true, ending: true },
+]
