@@ -1,5 +1,6 @@
 # Packs generated demos with the built program, $PROGRAM, and measures what it costs to use them.
-import collections, json, os, random, shutil, subprocess, time
+import collections, os, random, shutil, subprocess, time
+from helpers import record
 
 Cost = collections.namedtuple("Cost", "seconds processor_seconds megabytes")
 
@@ -52,15 +53,15 @@ def noise(rng, page):
 def costs(count, width, height, background, decorate):
     rng = random.Random(1)
     pixels = background(rng, 3 * width * height)
-    os.mkdir("tour")
-    for number in range(count):
-        page = Page(number, width, height, pixels)
-        decorate(rng, page)
-        with open(f"tour/{number}", "wb") as file:
-            file.write(b"P6\n%d %d\n255\n" % (width, height) + page.pixels)
+
+    def pictures():
+        for number in range(count):
+            page = Page(number, width, height, pixels)
+            decorate(rng, page)
+            yield str(number), page.pixels
+
     screens = [dict(name=f"s{n}", picture=str(n), features=["x"] * (n % 2)) for n in range(count)]
-    with open("tour/tour.json", "w") as file:
-        json.dump(dict(screens=screens), file)
+    record("tour", screens, width, height, pictures())
 
     found = {"pack": measure("pack tour --out whole.demo")}
     found["trim"] = measure("trim whole.demo --cut x --out client.demo")

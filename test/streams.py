@@ -1,36 +1,31 @@
 #!/usr/bin/env python3
 # Points each command's standard output and standard error at the files that it reads, however it
 # would otherwise have ended. It has to exit with 2, and leave every file as it was.
-import contextlib, itertools, json, os, pathlib, subprocess
+import itertools, os, pathlib
+from helpers import read, record, run
 
 
-def run(command, **streams):
-    return subprocess.run([os.environ["PROGRAM"], *command.split()], timeout=30, **streams)
-
-
-def record(folder, pictures, names="abc"):
-    os.mkdir(folder)
-    for name in "abc":
-        pathlib.Path(folder, name).write_bytes(b"P6\n1 1\n255\n" + name.encode() * 3)
+# The folder also has a file that's no picture, and a link that leads to itself.
+def record_with_junk(folder, pictures, names="abc"):
+    screens = [dict(name=name, picture=picture) for name, picture in zip(names, pictures)]
+    record(folder, screens, 1, 1, [(name, name.encode() * 3) for name in "abc"])
     pathlib.Path(folder, "junk").write_text("GIF89a")
     os.symlink("loop", f"{folder}/loop")
-    screens = [dict(name=name, picture=picture) for name, picture in zip(names, pictures)]
-    pathlib.Path(folder, "tour.json").write_text(json.dumps(dict(screens=screens)))
 
 
 def every_file():
     return {path: path.read_bytes() for path in pathlib.Path().rglob("*") if path.is_file()}
 
 
-record("crm", ["a", "b", "c"])
-record("twins", ["a", "b", "c"], names="aac")
+record_with_junk("crm", ["a", "b", "c"])
+record_with_junk("twins", ["a", "b", "c"], names="aac")
 mistakes = ["junk", "missing", "loop", "../crm/a"]
 for number, picture in enumerate(mistakes):
-    record(f"bad{number}", [picture, "b", "c"])
-record("torn", [])
+    record_with_junk(f"bad{number}", [picture, "b", "c"])
+record_with_junk("torn", [])
 pathlib.Path("torn/tour.json").write_text("{")
 for name in ["whole.demo", "other.demo"]:
-    run(f"pack crm --out {name}", stdout=subprocess.DEVNULL, check=True)
+    run(f"pack crm --out {name}")
 os.symlink("whole.demo", "symbolic")
 os.link("whole.demo", "hard")
 pathlib.Path("torn.demo").write_text("CLKDEMO")
@@ -49,20 +44,16 @@ for folder in ["crm", "twins"] + [f"bad{number}" for number in range(len(mistake
 
 before = every_file()
 for command, inputs in cases:
-    for (out, err), mode in itertools.product(itertools.product([None, *inputs], repeat=2), ["ab", "r+b"]):
+    # >> adds to a file, and <> writes over its start.
+    for out, err, mode in itertools.product([None, *inputs], [None, *inputs], [">>", "<>"]):
         if not out and not err:
             continue
-        with contextlib.ExitStack() as files:
-            stdout, stderr = (
-                files.enter_context(open(name, mode)) if name else subprocess.PIPE for name in (out, err))
-            result = run(command, stdout=stdout, stderr=stderr)
-        case = f"{command}, with output to {out} and errors to {err}"
+        case = command + (f" 1{mode} {out}" if out else "") + (f" 2{mode} {err}" if err else "")
+        message = "" if err else f"{out}: standard output would be printed into it"
+        assert run(case, exit_code=2, error_has=message, timeout=30) == b"", case
         assert every_file() == before, f"{case}: a file changed"
-        assert result.returncode == 2 and not result.stdout, f"{case}: {result}"
-        assert err or f"{out}: standard output" in result.stderr.decode(), f"{case}: {result}"
 
 # Any other file may be printed into, and only an ordinary one is refused.
-with open("crm/junk", "ab") as log:
-    run("pack crm --out new", stdout=log, stderr=log, check=True)
-assert pathlib.Path("crm/junk").read_text().startswith("GIF89a3 screens of 1x1")
-assert b"isn't a demo" in run("show /dev/null", stdout=subprocess.DEVNULL, stderr=subprocess.PIPE).stderr
+run("pack crm --out new >> crm/junk 2>&1")
+assert read("crm/junk").startswith(b"GIF89a3 screens of 1x1")
+run("show /dev/null > /dev/null", exit_code=2, error_has="isn't a demo")

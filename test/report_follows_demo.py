@@ -1,20 +1,17 @@
 #!/usr/bin/env python3
 # Ctrl-C between the two saves leaves a new demo beside an old report, so no work may be left for
 # then. This counts the processor's time, which a slow disk or a busy machine doesn't add to.
-import json, os, pathlib, random, subprocess, time
+import os, pathlib, random, subprocess, time
+from helpers import record, run
 
 # All but the first screen show one busy page, so the report takes much of the work.
-os.mkdir("tour")
-header, size = b"P6\n1920 1080\n255\n", 3 * 1920 * 1080
-pathlib.Path("tour/blank").write_bytes(header + bytes(size))
-pathlib.Path("tour/page").write_bytes(header + random.Random(1).randbytes(size))
+size = 3 * 1920 * 1080
 screens = [dict(name=f"s{n}", picture="page" if n else "blank", features=["x"] * (n % 2))
            for n in range(100)]
-pathlib.Path("tour/tour.json").write_text(json.dumps(dict(screens=screens)))
-program = os.environ["PROGRAM"]
-subprocess.run([program, "pack", "tour", "--out", "whole.demo"], stdout=subprocess.DEVNULL, check=True)
+record("tour", screens, 1920, 1080, [("blank", bytes(size)), ("page", random.Random(1).randbytes(size))])
+run("pack tour --out whole.demo")
 
-command = [program, *"trim whole.demo --cut x --out client.demo --report report".split()]
+command = [os.environ["PROGRAM"], *"trim whole.demo --cut x --out client.demo --report report".split()]
 trim = subprocess.Popen(command, stdout=subprocess.DEVNULL)
 
 
