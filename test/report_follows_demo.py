@@ -8,7 +8,8 @@ from helpers import record, run
 size = 3 * 1920 * 1080
 screens = [dict(name=f"s{n}", picture="page" if n else "blank", features=["x"] * (n % 2))
            for n in range(100)]
-record("tour", screens, 1920, 1080, [("blank", bytes(size)), ("page", random.Random(1).randbytes(size))])
+pictures = [("blank", bytes(size)), ("page", random.Random(1).randbytes(size))]
+record("tour", screens, 1920, 1080, pictures)
 run("pack tour --out whole.demo")
 
 command = [os.environ["PROGRAM"], *"trim whole.demo --cut x --out client.demo --report report".split()]
