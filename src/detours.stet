@@ -131,12 +131,13 @@ fn search(whole: Tour, kept: [Size], role: Role) -> List<Nearest> {
     invariant are_real(queue, paths)
     invariant is_nearest_first(queue)
     invariant done == queue.size or are_within_a_click(queue, queue[done].landing)
+
+    // When the queue runs out, this is why no path has been missed.
     invariant are_passed_on(queue, done, sources, found)
 
     Visit { screen, landing } = queue[done]
     further = Landing { ..landing, clicks: landing.clicks + 1 }
     for at, source in sources[screen] {
-      invariant are_real(queue, paths)
       invariant are_queued(found, queue)
       invariant are_within_a_click(queue, landing)
       invariant are_passed_on(queue, done, sources, found)

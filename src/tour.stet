@@ -224,6 +224,7 @@ fn Tour.sources(self) -> List<List<Size>> {
 
   var sources = List.filled(@screens.size, List<Size>())
   for screen in 0..@screens.size {
+    // The lists have just the clicks from the screens that are done.
     invariant every to in 0..@screens.size {
       every from: Size {
         sources[to].has(from) == (from < screen and @leads(from, to))
